@@ -1,0 +1,20 @@
+# Notes
+
+## Open questions
+- **Should a reversal with no re-authorization excuse a late clearing?** The spec says that "a
+  reversal and re-authorization restarts the count", but also that a clearing is downgraded
+  "exactly when" it's late and no reversal lies between. The program follows the exact rule, so a
+  clearing of a reversed authorization qualifies however late it is. Such a verdict has its own
+  reason, `reversed`, so that the team can find them all.
+- **Should a verdict ever be frozen?** Pairings are final, but a verdict is worked out from what the
+  ledger holds now. A holiday, a window or a reversal that's loaded later changes it.
+
+## Rules that must always hold
+1. Adding a holiday never increases the number of settlement days between two dates.
+2. A clearing is downgraded exactly when that count exceeds the window, and no reversal lies between
+   its authorization and its presentment.
+3. Each clearing pairs with at most one authorization, and each authorization with at most one
+   clearing. The two are always of the same transaction.
+4. After a crash, every batch that was acknowledged is there in full, and no batch is there in part.
+5. No pairing is ever lost or doubled, whatever crashes and whatever is run again.
+6. No report, message or log shows a card number.
