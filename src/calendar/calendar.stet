@@ -1,0 +1,104 @@
+// A card network's calendar, which says how many settlement days lie between two dates.
+pub module
+
+import time { Date, DayNumber }
+
+pub type Calendar { pub readonly holidays: List<DayNumber> = [] }
+  // A holiday that was listed twice would be taken off the count twice.
+  claim every day in @holidays { @holidays.count(other => other == day) == 1 }
+
+pub type DayKind = settlement | weekend | holiday
+
+// Day 0 is 1 January 1970, which was a Thursday.
+pub spec fn is_weekday(day: Int) -> Bool { (day + 3).floor_mod(7) < 5 }
+
+pub spec fn settles(holidays: [DayNumber], day: Int) -> Bool {
+  is_weekday(day) and not holidays.any(holiday => holiday == day)
+}
+
+// The settlement days after `from`, up to and including `to`, counted one at a time.
+pub spec fn days_counted(holidays: [DayNumber], from: Int, to: Int) -> Int {
+  claim 0 <= result <= max(to - from, 0)
+  decreases max(to - from, 0)
+
+  if to <= from { return 0 }
+  days_counted(holidays, from, to - 1) + Int(settles(holidays, to))
+}
+
+pub fn Calendar.new() -> Calendar { Calendar {} }
+
+pub fn Calendar.add_holiday(edit self, date: Date) {
+  claim every day: DayNumber {
+    @holidays.has(day) == ((old @holidays).has(day) or day == date.day_number())
+  }
+
+  // Adding a holiday never increases the number of settlement days between two dates.
+  claim every from: DayNumber, to: DayNumber {
+    days_counted(@holidays, from, to) <= days_counted(old @holidays, from, to)
+  } by {
+    more_holidays_count_less(old @holidays, @holidays, from, to)
+  }
+
+  @holidays.push_unique(date.day_number())
+}
+
+// A holiday that falls on a weekend is just a weekend day.
+pub fn Calendar.kind_of(self, date: Date) -> DayKind {
+  claim (result is :settlement) == settles(@holidays, date.day_number())
+
+  if date.weekday() > 5 { return :weekend }
+  if @holidays.has(date.day_number()) { :holiday } else { :settlement }
+}
+
+// Counts the settlement days after `from`, up to and including `to`. It takes no longer for dates
+// that are centuries apart.
+pub fn Calendar.settlement_days(self, from: Date, to: Date) -> Int {
+  claim result == days_counted(@holidays, from.day_number(), to.day_number())
+
+  first = from.day_number()
+  last = to.day_number()
+  if last <= first { return 0 }
+
+  proof count_by_weeks(@holidays, first, last)
+  closed = @holidays.count(day => first < day <= last and (day + 3).floor_mod(7) < 5)
+  weekdays_through(last) - weekdays_through(first) - closed
+}
+
+// A running count of weekdays, of which only differences mean anything.
+fn weekdays_through(day: DayNumber) -> Int {
+  since_monday = day + 3
+  5 * since_monday.floor_div(7) + min(since_monday.floor_mod(7), 4)
+}
+
+proof fn count_by_weeks(holidays: [DayNumber], from: DayNumber, to: DayNumber) {
+  require from <= to
+  require every day in holidays { holidays.count(other => other == day) == 1 }
+
+  claim days_counted(holidays, from, to)
+    == weekdays_through(to)
+      - weekdays_through(from)
+      - holidays.count(day => from < day <= to and is_weekday(day))
+  decreases to - from
+
+  if from < to {
+    count_by_weeks(holidays, from, to - 1)
+    one_more_day(holidays, from, to)
+  }
+}
+
+proof fn one_more_day(holidays: [DayNumber], from: Int, to: Int) {
+  require from < to
+
+  claim holidays.count(day => from < day <= to and is_weekday(day))
+    == holidays.count(day => from < day <= to - 1 and is_weekday(day))
+      + if is_weekday(to) { holidays.count(day => day == to) } else { 0 }
+}
+
+proof fn more_holidays_count_less(fewer: [DayNumber], more: [DayNumber], from: Int, to: Int) {
+  require every day in fewer { more.has(day) }
+
+  claim days_counted(more, from, to) <= days_counted(fewer, from, to)
+  decreases max(to - from, 0)
+
+  if from < to { more_holidays_count_less(fewer, more, from, to - 1) }
+}
