@@ -1,0 +1,21 @@
+// Short ways to write records in tests.
+pub module
+
+import time { Date }
+import ./card
+import ./record { Kind, Record, Transaction }
+
+pub fn transaction(
+  network: Str = "visa",
+  number: Str = "4111111111111111",
+  reference: Str = "order-1",
+) -> Transaction {
+  Transaction.new(network, card.parse(number) else panic("not a card"), reference)
+}
+
+// A day of January 2027, in which the 4th is a Monday.
+pub fn january(day: Int) -> Date { Date.of(2027, 1, day) else panic("not a date") }
+
+pub fn sample(kind: Kind, id: Str, day: Int, hour: Int = 12) -> Record {
+  Record { kind, id, transaction: transaction(), at: january(day).start_of_day() + 1h * hour }
+}
