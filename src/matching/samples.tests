@@ -2,6 +2,7 @@
 pub module
 
 import time { Date }
+import ./book { Book }
 import ./card
 import ./record { Kind, Record, Transaction }
 
@@ -18,4 +19,10 @@ pub fn january(day: Int) -> Date { Date.of(2027, 1, day) else panic("not a date"
 
 pub fn sample(kind: Kind, id: Str, day: Int, hour: Int = 12) -> Record {
   Record { kind, id, transaction: transaction(), at: january(day).start_of_day() + 1h * hour }
+}
+
+pub fn book_of(records: [Record]) -> Book {
+  var book = Book.new()
+  for record in records { book.add(record) }
+  book
 }

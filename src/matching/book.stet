@@ -1,0 +1,103 @@
+// Every record that has been imported, and which of them are paired. Records are only ever added,
+// so a record's position names it for good.
+pub module
+
+import bytes { Bytes }
+import ./record { Record }
+
+pub type Position = Size
+
+pub data Pairing { clearing: Position, authorization: Position }
+
+pub Pairing is Bytes
+
+pub type Book {
+  pub readonly records: List<Record> = [],
+  positions: Map<Text, Position> = Map(),                          // by id
+  pub readonly authorization_of: Map<Position, Position> = Map(),  // by clearing
+  pub readonly clearing_of: Map<Position, Position> = Map(),       // by authorization
+}
+  // No two records have the same id.
+  claim every position, record in @records { @positions.get(record.id) == position }
+  claim every id, position in @positions {
+    position < @records.size and @records[position].id == id
+  }
+
+  // The two maps mirror each other, so neither side of a pairing has a second partner.
+  claim every clearing, authorization in @authorization_of {
+    @clearing_of.get(authorization) == clearing
+  }
+
+  claim every authorization, clearing in @clearing_of {
+    @authorization_of.get(clearing) == authorization
+  }
+
+  claim every clearing, authorization in @authorization_of {
+    clearing < @records.size
+      and authorization < @records.size
+      and belong_together(@records[authorization], @records[clearing])
+  }
+
+  // No record or pairing is ever removed or changed.
+  claim every method {
+    @records.size >= old @records.size
+      and (every position, record in old @records { @records[position] == record })
+      and every clearing, authorization in old @authorization_of {
+        @authorization_of.get(clearing) == authorization
+      }
+  }
+
+spec fn belong_together(authorization: Record, clearing: Record) -> Bool {
+  authorization.kind is :authorization
+    and clearing.kind is :clearing
+    and authorization.transaction == clearing.transaction
+    and authorization.at <= clearing.at
+}
+
+pub type Refusal = id_taken | not_a_pair | already_paired
+
+pub fn Book.new() -> Book { Book {} }
+
+pub fn Book.find(self, id: Str) -> Position? {
+  claim (result is none) == every record in @records { record.id != id }
+  claim if result is some(position) { @records[position].id == id }
+
+  @positions.get(id)
+}
+
+pub fn Book.add(edit self, take record: Record) {
+  claim fails == ((old self).find((old record).id) is not none)
+  claim @records == if succeeds { old @records + [old record] } else { old @records }
+  claim identical(@authorization_of, old @authorization_of)
+
+  if @positions.has(record.id) { fail Refusal.id_taken }
+  @positions[record.id] = @records.size
+  @records.push(record)
+}
+
+pub fn Book.is_paired(self, position: Position) -> Bool {
+  @authorization_of.has(position) or @clearing_of.has(position)
+}
+
+pub fn Book.pair(edit self, pairing: Pairing) {
+  claim if succeeds {
+    @authorization_of.get(pairing.clearing) == pairing.authorization
+  }
+
+  claim if fails { identical(self, old self) }
+
+  authorization = @records.get(pairing.authorization) else fail Refusal.not_a_pair
+  clearing = @records.get(pairing.clearing) else fail Refusal.not_a_pair
+  if not can_clear(authorization, clearing) { fail Refusal.not_a_pair }
+  if @is_paired(pairing.clearing) or @is_paired(pairing.authorization) {
+    fail Refusal.already_paired
+  }
+
+  @authorization_of[pairing.clearing] = pairing.authorization
+  @clearing_of[pairing.authorization] = pairing.clearing
+}
+
+fn can_clear(authorization: Record, clearing: Record) -> Bool {
+  if (authorization.kind, clearing.kind) is not (:authorization, :clearing) { return false }
+  clearing.transaction == authorization.transaction and clearing.at >= authorization.at
+}
