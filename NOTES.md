@@ -18,3 +18,9 @@
 4. After a crash, every batch that was acknowledged is there in full, and no batch is there in part.
 5. No pairing is ever lost or doubled, whatever crashes and whatever is run again.
 6. No report, message or log shows a card number.
+
+## Other rules
+- A reversal applies to every earlier authorization of its transaction.
+- Records with the same date and time count in the order they were imported, except that clearings
+  come after the others.
+- A pairing stays even if a better authorization is imported later.
