@@ -3,7 +3,7 @@
 pub module
 
 import bytes { Bytes }
-import ./record { Record }
+import ./record { Record, Transaction }
 
 pub type Position = Size
 
@@ -13,7 +13,8 @@ pub Pairing is Bytes
 
 pub type Book {
   pub readonly records: List<Record> = [],
-  positions: Map<Text, Position> = Map(),                          // by id
+  positions: Map<Text, Position> = Map(),  // by id
+  reversals: Map<Transaction, List<Position>> = Map(),
   pub readonly authorization_of: Map<Position, Position> = Map(),  // by clearing
   pub readonly clearing_of: Map<Position, Position> = Map(),       // by authorization
 }
@@ -21,6 +22,21 @@ pub type Book {
   claim every position, record in @records { @positions.get(record.id) == position }
   claim every id, position in @positions {
     position < @records.size and @records[position].id == id
+  }
+
+  // The index of reversals has them all, and nothing else.
+  claim every position, record in @records {
+    if record.kind is :reversal {
+      @reversals.get(record.transaction) is some(listed) and listed.has(position)
+    }
+  }
+
+  claim every transaction, listed in @reversals {
+    every position in listed {
+      position < @records.size
+        and @records[position].kind is :reversal
+        and @records[position].transaction == transaction
+    }
   }
 
   // The two maps mirror each other, so neither side of a pairing has a second partner.
@@ -72,6 +88,10 @@ pub fn Book.add(edit self, take record: Record) {
 
   if @positions.has(record.id) { fail Refusal.id_taken }
   @positions[record.id] = @records.size
+  if record.kind is :reversal {
+    @reversals.get_or_insert(record.transaction, []).push(@records.size)
+  }
+
   @records.push(record)
 }
 
@@ -100,4 +120,36 @@ pub fn Book.pair(edit self, pairing: Pairing) {
 fn can_clear(authorization: Record, clearing: Record) -> Bool {
   if (authorization.kind, clearing.kind) is not (:authorization, :clearing) { return false }
   clearing.transaction == authorization.transaction and clearing.at >= authorization.at
+}
+
+// Whether the record at `position` is a reversal of this pairing's transaction, after its
+// authorization and no later than its presentment. The order of import breaks a tie with the
+// authorization, since a reversal and the re-authorization often share a second.
+pub spec fn is_reversal_between(records: [Record], pairing: Pairing, position: Int) -> Bool {
+  reversal = records.get(position) else return false
+  authorization = records.get(pairing.authorization) else return false
+  clearing = records.get(pairing.clearing) else return false
+  reversal.kind is :reversal
+    and reversal.transaction == clearing.transaction
+    and (authorization.at < reversal.at
+      or (authorization.at == reversal.at and pairing.authorization < position))
+    and reversal.at <= clearing.at
+}
+
+pub fn Book.reversal_between(self, pairing: Pairing) -> Position? {
+  claim if result is some(position) { is_reversal_between(@records, pairing, position) }
+  claim if result is none {
+    every position in 0..@records.size { not is_reversal_between(@records, pairing, position) }
+  }
+
+  authorized = @records[pairing.authorization].at
+  clearing = @records[pairing.clearing]
+  for position in try @reversals.get(clearing.transaction) {
+    reversed = @records[position].at
+    if (reversed, position) > (authorized, pairing.authorization) and reversed <= clearing.at {
+      return position
+    }
+  }
+
+  none
 }
