@@ -1,0 +1,126 @@
+import /src/matching/pairing
+import /src/matching/record { Kind }
+import /src/matching/samples { january, sample, transaction }
+
+fn load(network: Str, window: Size, holidays: [Int], replaces: Bool = false) -> Entry {
+  :calendar(CalendarLoad { network, window, holidays: holidays.map(day => january(day)), replaces })
+}
+
+test "a record is needed once, and only for a known network" {
+  var ledger = Ledger.new()
+  record = sample(:clearing, "c1", 4)
+  expect ledger.needs(record) fails :unknown_network
+  ledger.apply(load("visa", 2, []))
+  expect ledger.needs(record)
+  ledger.apply(:batch(Batch { name: "monday", records: [record] }))
+  expect not ledger.needs(record)
+  expect ledger.needs(sample(:clearing, "c1", 5)) fails :id_conflict
+}
+
+// The model below is written from SPEC.md and README.md, and calls none of the program's rules.
+// Its world is small, so that records often share a transaction or a time.
+type Day = Int where 7 <= it <= 14
+type Window = Int where 0 <= it <= 3
+
+// The first two are the same transaction, which makes it the likeliest.
+table Order | network: Str | number: Str {
+  usual     | "visa"       | "4111111111111111"
+  again     | "visa"       | "4111111111111111"
+  card      | "visa"       | "4012888888881881"
+  elsewhere | "amex"       | "4111111111111111"
+}
+
+data Event { kind: Kind, order: Order, day: Day, is_evening: Bool }
+data Load { order: Order, window: Window, holidays: List<Day>, replaces: Bool }
+type Step = batch(List<Event>) | load(Load) | pair
+
+type Model { events: List<Event> = [], loads: List<Load> = [], pairs: Map<Int, Int> = Map() }
+
+fn Event.hour(self) -> Int {
+  if @is_evening { 23 } else { 0 }
+}
+
+// Whether events i and j are of one transaction, and i happened first.
+fn Model.precedes(self, i: Int, j: Int) -> Bool {
+  a = @events[i]
+  b = @events[j]
+  (a.order.network, a.order.number) == (b.order.network, b.order.number)
+    and (a.day, a.hour(), a.kind is :clearing, i) < (b.day, b.hour(), b.kind is :clearing, j)
+}
+
+fn Model.all(self, kind: Kind) -> List<Int> {
+  List.filled_by(@events.size, i => i).filter(i => @events[i].kind == kind)
+}
+
+fn Model.between(self, kind: Kind, from: Int, to: Int) -> List<Int> {
+  @all(kind).filter(i => @precedes(from, i) and @precedes(i, to))
+}
+
+fn Model.pair(edit self) {
+  for clearing in @all(:clearing).sorted_by(i => (@events[i].day, @events[i].hour())) {
+    open = @all(:authorization).filter(i => {
+      is_replaced = @between(:reversal, i, clearing)
+        .any(reversal => not @between(:authorization, reversal, clearing).is_empty())
+      @precedes(i, clearing) and not is_replaced and not @pairs.values().has(i)
+    })
+
+    earliest = open.first_where(i => not open.any(other => @precedes(other, i))) else continue
+    if not @pairs.has(clearing) { @pairs[clearing] = earliest }
+  }
+}
+
+// The authorization, the settlement days, and whether it's downgraded.
+fn Model.verdict(self, clearing: Int) -> (Int, Int, Bool)? {
+  authorization = try @pairs.get(clearing)
+  var window = 2, holidays = List<Day>(), days = 0
+  for load in @loads.filter(it => it.order.network == @events[clearing].order.network) {
+    window = load.window
+    if load.replaces { holidays.clear() }
+    holidays.extend(load.holidays)
+  }
+
+  for day in @events[authorization].day + 1..=@events[clearing].day {
+    if day != 9 and day != 10 and not holidays.any(holiday => holiday == day) { days += 1 }
+  }
+
+  (authorization, days, days > window and @between(:reversal, authorization, clearing).is_empty())
+}
+
+fn Event.record(self, id: Str) -> Record {
+  Record {
+    ..sample(@kind, id, @day, @hour()),
+    transaction: transaction(@order.network, @order.number),
+  }
+}
+
+fn entry_for(step: Step, ledger: Ledger) -> Entry {
+  match step {
+    :batch(events) => {
+      first = ledger.book.records.size
+      records = List.filled_by(events.size, i => events[i].record("id-{first + i}"))
+      :batch(Batch { name: "batch", records })
+    }
+    :load(it) => load(it.order.network, it.window, it.holidays.map(day => Int(day)), it.replaces)
+    :pair => :pairings(pairing.propose(ledger.book))
+  }
+}
+
+test "pairings and verdicts agree with a plain model" (first: [Event; 8], steps: List<Step>) {
+  var ledger = Ledger.new(), model = Model {}
+  for network in ["visa", "amex"] { ledger.apply(load(network, 2, [])) }
+  for step in [Step.batch(copy first[..])] + steps.first_items(8) + [Step.pair] {
+    saved = bytes.encode(entry_for(step, ledger))
+    ledger.apply(bytes.try_decode<Entry>(saved) else panic("an entry reads back"))
+    match step {
+      :batch(events) => model.events.extend(events)
+      :load(it) => model.loads.push(it)
+      :pair => model.pair()
+    }
+
+    for position in 0..model.events.size {
+      found = ledger.verdict_on(position)
+        .map(it => (Int(it.pairing.authorization), it.settlement_days, it.is_downgraded()))
+      expect found == model.verdict(position)
+    }
+  }
+}
