@@ -1,0 +1,73 @@
+// Keeps the ledger in a folder, as a write-ahead log of its entries. Each entry is one record of
+// the log, so a crash leaves all of it or none.
+pub module
+
+import bytes
+import io
+import tasks
+import server/wal
+import ./ledger { Entry, Ledger }
+
+const log_name = "journal"
+
+pub table Problem | message: Str {
+  no_ledger       | "there's no ledger in that folder. Loading a calendar starts one"
+  unconfirmed     | "the disk didn't confirm the journal. It's safe to run the command again"
+}
+
+pub fn read(folder: Path) -> Ledger { change(folder, _ => none) }
+
+// Saves the entry that `decide` returns, if any, and returns the ledger with it applied. Other
+// commands wait for their turn.
+pub fn change<E>(folder: Path, decide: fn(Ledger) -> Entry? fails E) -> Ledger {
+  if not io.exists("{folder}/{log_name}.0") and not io.exists("{folder}/{log_name}.1") {
+    fail Problem.no_ledger
+  }
+
+  with_log(folder, decide)
+}
+
+// Like `change`, but starts a ledger if there's none. Its folder is private, since it holds the
+// fingerprints of cards.
+pub fn start_or_change(folder: Path, entry: Entry) -> Ledger {
+  io.make_private_folders(folder)
+  with_log(folder, _ => entry)
+}
+
+fn with_log<E>(folder: Path, decide: fn(Ledger) -> Entry? fails E) -> Ledger {
+  _lock = io.lock("{folder}/")
+  var ledger = Ledger.new()
+  var log = wal.open_existing(folder, log_name, saved => replay(edit ledger, saved))
+  log.disable_checkpoints()  // Nothing is ever removed, so a checkpoint would be no smaller.
+  with wal.Wal = edit log {
+    tasks.cancel_when(
+      () => commit(edit ledger, decide),
+      () => wal.run_writer(_ => false, _ => true),
+    )
+  }
+
+  ledger
+}
+
+fn commit<E>(edit ledger: Ledger, decide: fn(Ledger) -> Entry? fails E) {
+  claim wal.write.calls.size <= 1
+  claim if succeeds { wal.wait_synced returned true }
+  claim before wal.write(_) { not wal.last_seq called }
+
+  if decide(ledger) is some(entry) {
+    saved = bytes.encode(entry)
+
+    // The entry is applied first, so that one that couldn't be replayed is never saved.
+    ledger.apply(entry) catch _ { panic("a command only makes entries that apply") }
+    _ = wal.write(saved)
+  }
+
+  // A command that writes nothing waits too, as it may have replayed what a killed one wrote.
+  if not wal.wait_synced(wal.last_seq()) { fail Problem.unconfirmed }
+}
+
+fn replay(edit ledger: Ledger, saved: [u8]) -> Bool {
+  entry = bytes.try_decode<Entry>(saved) else return false
+  ledger.apply(entry) catch _ { return false }
+  true
+}
