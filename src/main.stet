@@ -11,9 +11,10 @@ import ./storage/journal
 type Command =
   // load a network's holidays
   | calendar(ledger: cli.File, network: Network, file: cli.File, CalendarOptions)
-  | status(ledger: cli.File)  // list the networks and batches
+  | import_batch(ledger: cli.File, file: cli.File)  // add a batch of records
+  | status(ledger: cli.File)                        // list the networks and batches
 
-Command is cli.Cli
+Command is cli.Cli { import_batch as "import" }
 
 type Network = Text where not it.is_empty() and it == it.trim(), "can't be blank or padded"
 
@@ -31,6 +32,7 @@ fn run(command: Command) -> Text {
   match command {
     :calendar(ledger, network, file, options) =>
       commands.load_calendar(ledger.path(), network, file.path(), options.window, options.replace)
+    :import_batch(ledger, file) => commands.import_batch(ledger.path(), file.path(), file.text())
     :status(ledger) => commands.status(ledger.path())
   }
 }

@@ -1,9 +1,33 @@
 // These tests run the real main on a simulated machine.
 import server/scenarios { CommandResult, check_all_or_nothing, run_command, write_file }
 
+const header = "kind,id,network,card,reference,date,time\n"
+
+// 15 January 2027 is a Friday, and the Monday after it is a holiday.
+const friday = header + """
+  authorization,a1,visa,4111111111111111,order-1,2027-01-15,09:00:00
+  authorization,a2,visa,5555555555554444,order-2,2027-01-15,10:00:00
+  authorization,a3,visa,4111111111111111,order-3,2027-01-15,11:00:00
+  authorization,a4,visa,4111111111111111,order-4,2027-01-15,12:00:00
+  """
+
+const later = header + """
+  reversal,r3,visa,4111111111111111,order-3,2027-01-19,08:00:00
+  reversal,r4,visa,4111111111111111,order-4,2027-01-19,08:30:00
+  authorization,a5,visa,4111111111111111,order-4,2027-01-19,08:30:00
+  clearing,c1,visa,4111111111111111,order-1,2027-01-20,18:00:00
+  clearing,c2,visa,5555555555554444,order-2,2027-01-21,18:00:00
+  clearing,c3,visa,4111111111111111,order-3,2027-01-21,18:00:00
+  clearing,c4,visa,4111111111111111,order-4,2027-01-21,18:00:00
+  clearing,c5,visa,4111111111111111,order-5,2027-01-21,18:00:00
+  """
+
 // Runs a test's commands on a machine whose ledger, in books/, knows one network.
 fn with_ledger(scene: fn()) {
-  scenarios.run(main, autostart: false, files: [("holidays", "2027-01-18\n")], () => {
+  scenarios.run(main, autostart: false, () => {
+    write_file("holidays", "2027-01-18\n")
+    write_file("friday", friday)
+    write_file("later", later)
     expect run_command("calendar books visa holidays --window 2") == CommandResult {
       stdout: "network visa: window of 2 settlement days, 1 holiday\n",
       stderr: "journal: journal wasn't in books, so a new empty one was created there\n",
@@ -48,5 +72,37 @@ test "whatever fails, a calendar is loaded in full or not at all" with scenarios
   with_ledger(() => {
     write_file("more", "2027-01-01\n2027-02-15\n")
     check_all_or_nothing("calendar books visa more --window 3", reads: ["status books"])
+  })
+}
+
+test "a batch that's sent again adds only what's new" with scenarios {
+  with_ledger(() => {
+    expect output_of("import books friday") == "imported 4 new records, and had 0 already\n"
+    expect output_of("import books friday") == "imported 0 new records, and had 4 already\n"
+    write_file("longer", friday + "\nclearing,c1,visa,4111111111111111,order-1,2027-01-20,18:00")
+    expect output_of("import books longer") == "imported 1 new record, and had 4 already\n"
+    expect output_of("status books")
+      .contains("\nbatch 1: 4 records from friday\nbatch 2: 1 record from longer\n")
+  })
+}
+
+test "one bad line refuses the whole batch" with scenarios {
+  with_ledger(() => {
+    _ = output_of("import books friday")
+    before = output_of("status books")
+    write_file("bad", later.replace("c5,visa", "c5,vsia"))
+    expect run_command("import books bad")
+      == failure(1, "line 9: the network has no calendar, so load one first")
+    write_file("bad", later.replace("c5", "a1"))
+    expect run_command("import books bad")
+      == failure(1, "line 9: the ledger has a different record with this id")
+    expect output_of("status books") == before
+  })
+}
+
+test "whatever fails, a batch is imported in full or not at all" with scenarios {
+  with_ledger(() => {
+    _ = output_of("import books friday")
+    check_all_or_nothing("import books later", reads: ["status books"])
   })
 }

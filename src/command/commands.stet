@@ -1,8 +1,9 @@
 // The commands. Each returns what to print, once everything that it describes is safe on disk.
 import io
 import /src/storage/journal
-import /src/storage/ledger { CalendarLoad }
-import ./input
+import /src/storage/ledger { Batch, CalendarLoad, Ledger }
+import ./input { BadLine, Row }
+import /src/matching/record { Record }
 import ./reports
 
 pub fn load_calendar(folder: Path, network: Str, file: Path, window: Size, replaces: Bool) -> Text {
@@ -10,6 +11,32 @@ pub fn load_calendar(folder: Path, network: Str, file: Path, window: Size, repla
   load = CalendarLoad { network, window, holidays, replaces }
   ledger = journal.start_or_change(folder, :calendar(load))
   reports.network_line(network, ledger.networks[network])
+}
+
+// Records that the ledger has already are skipped, so it's safe to run this again after a crash.
+pub fn import_batch(folder: Path, file: Path, name: Str) -> Text {
+  rows = input.batch(io.read_text(file))
+  var added = 0
+  _ = journal.change(folder, ledger => {
+    records = new_records(ledger, rows)
+    added = records.size
+    if records.is_empty() { none } else { :batch(Batch { name, records }) }
+  })
+
+  "imported {added.with_noun("new record", "new records")}, and had {rows.size - added} already\n"
+}
+
+fn new_records(ledger: Ledger, rows: [Row]) -> List<Record> {
+  var records = List<Record>()
+  for row in rows {
+    is_new = ledger.needs(row.record) catch rejection {
+      fail BadLine { line: row.line, problem: rejection.message }
+    }
+
+    if is_new { records.push(row.record) }
+  }
+
+  records
 }
 
 pub fn status(folder: Path) -> Text { reports.status(journal.read(folder)) }

@@ -1,6 +1,9 @@
 // Reads the files that the user gives. A message never repeats what a file holds, since that may be
 // a card number.
-import time { Date }
+import csv
+import time { Date, TimeOfDay }
+import /src/matching/card
+import /src/matching/record { Kind, Record, Transaction }
 
 pub data BadLine { line: Int, problem: Text }
 
@@ -16,3 +19,55 @@ pub fn holidays(text: Str) -> List<Date> {
 
   dates
 }
+
+pub data Row { line: Int, record: Record }
+
+const columns: [Str; 7] = ["kind", "id", "network", "card", "reference", "date", "time"]
+
+// A CSV file with a header. Its columns may come in any order, and others are ignored.
+pub fn batch(text: Str) -> List<Row> {
+  read_rows(text) catch csv.ParseError(e) {
+    fail BadLine { line: e.line, problem: "{e.kind.message()}" }
+  }
+}
+
+fn read_rows(text: Str) -> List<Row> {
+  var reader = csv.named_reader(text, ',')
+  reader.rename_columns(name => name.trim().lower_ascii())
+  for column in columns {
+    if not reader.names.any(name => name == column) {
+      fail BadLine { line: reader.line, problem: "there's no column named {column}" }
+    }
+  }
+
+  var rows = List<Row>(), ids = Set<Text>()
+  while reader.next() {
+    record = read_record(reader)
+    if not ids.add(record.id) { fail bad_row(reader, "an earlier line has the same id") }
+    rows.push(Row { line: reader.line, record })
+  }
+
+  rows
+}
+
+fn read_record(row: csv.Reader) -> Record {
+  kind = Kind.from_name(cell(row, "kind"))
+    else fail bad_row(row, "the kind must be authorization, reversal or clearing")
+  number = card.parse(cell(row, "card"))
+    else fail bad_row(row, "the card must be 12 to 19 digits, with a correct check digit")
+  date = Date.parse(cell(row, "date")) else fail bad_row(row, "expected a date, as in 2027-01-18")
+  time_of_day =
+    TimeOfDay.parse(cell(row, "time")) else fail bad_row(row, "expected a time, as in 14:30:00")
+  transaction = Transaction.new(cell(row, "network"), number, cell(row, "reference"))
+  Record { kind, id: cell(row, "id"), transaction, at: date.at(time_of_day) }
+}
+
+fn cell(row: csv.Reader, column: Str) -> Str {
+  from row
+
+  text = (row.get(column) else panic("the header was checked")).trim()
+  if text.is_empty() { fail bad_row(row, "the {column} is empty") }
+  text
+}
+
+fn bad_row(row: csv.Reader, problem: Str) -> BadLine { BadLine { line: row.line, problem } }

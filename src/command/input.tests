@@ -1,5 +1,49 @@
+import /src/matching/samples { sample }
+
 test "a calendar may have comments, blank lines and Windows line endings" {
   dates = holidays("\u{feff}# 2027\r\n2027-01-18 # King Day\r\n\r\n 2027-01-01")
   expect "{dates.map(date => "{date}").join(" ")}" == "2027-01-18 2027-01-01"
   expect holidays("2027-01-18\n2027-02-30\n") fails BadLine { line: 2, .. }
+}
+
+const header = "kind,id,network,card,reference,date,time\n"
+const good_row = "clearing,c1,visa,4111111111111111,order-1,2027-01-04,12:00:00\n"
+
+test "columns are found by name, and cells are trimmed" {
+  rows = batch("""
+    Time, Date, amount, reference, card, network, id, kind
+    12:00, 2027-01-04, 9.99, order-1, 4111 1111 1111 1111, visa, c1, clearing
+    """)
+  expect rows == [Row { line: 2, record: sample(:clearing, "c1", 4) }]
+  expect batch(header).is_empty()
+}
+
+test "a mistake is reported with its line" {
+  (right, wrong, problem) = each(
+    ("clearing", "refund", "the kind must be authorization, reversal or clearing"),
+    ("c1", " ", "the id is empty"),
+    ("order-1", "", "the reference is empty"),
+    ("1,order", "2,order", "the card must be 12 to 19 digits, with a correct check digit"),
+    ("01-04", "02-30", "expected a date, as in 2027-01-18"),
+    ("12:00:00", "24:00:00", "expected a time, as in 14:30:00"),
+    ("order-1", "order-2", "an earlier line has the same id"),
+    ("order-1", "\"order-1", "a quote isn't closed"),
+  )
+
+  expect batch(header + good_row + good_row.replace(right, wrong)) fails BadLine(bad)
+    and bad == BadLine { line: 3, problem }
+}
+
+test "a file needs its header" {
+  expect batch(each("", good_row)) fails BadLine {
+    line: 1,
+    problem: "there's no column named kind",
+  }
+}
+
+test "a damaged batch is read, or refused without showing its card" (at: u8, new_byte: u8?) {
+  var damaged = copy (header + good_row).bytes
+  index = Int(at) % damaged.size
+  if new_byte is some(byte) { damaged[index] = byte } else { damaged.truncate(index) }
+  _ = batch(damaged.utf8_lossy()) catch bad { expect not bad.problem.contains("1111") }
 }

@@ -10,6 +10,11 @@ pub fn network_line(network: Str, terms: Terms) -> Text {
 pub fn status(ledger: Ledger) -> Text {
   var text = ""
   for network, terms in ledger.networks { text.add(network_line(network, terms)) }
+  for index, batch in ledger.batches {
+    size = (batch.end - batch.start).with_noun("record", "records")
+    text.add("batch {index + 1}: {size} from {batch.name}\n")
+  }
+
   text
 }
 
