@@ -5,6 +5,7 @@ import io
 import system
 import ./command/commands
 import ./command/input { BadLine }
+import ./command/screening { Screened, ScreenedLog }
 import ./storage/journal
 
 // Pairs card authorizations with their clearings, and says which qualify for the better fee rate.
@@ -28,7 +29,7 @@ CalendarOptions is cli.Cli { window as "--window DAYS" }
 const refused: u8 = 1
 const disk_failed: u8 = 3
 
-fn run(command: Command) -> Text {
+fn run(command: Command) -> Screened {
   match command {
     :calendar(ledger, network, file, options) =>
       commands.load_calendar(ledger.path(), network, file.path(), options.window, options.replace)
@@ -41,7 +42,7 @@ fn complain(exit_code: u8, message: Str) -> u8 {
   io.report(exit_code, "clearing: {system.unquoted_line(message)}")
 }
 
-fn main() -> u8 {
+fn run_and_print() -> u8 {
   command = cli.read<Command>("clearing") catch e { return cli.report(e) }
   output = run(command) catch e {
     return match e {
@@ -53,9 +54,13 @@ fn main() -> u8 {
     }
   }
 
-  io.with_stdout(add => add(output)) catch e {
+  io.with_stdout(add => add(output.text)) catch e {
     return complain(disk_failed, "the output is incomplete: {e}")
   }
 
   0
+}
+
+fn main() -> u8 {
+  with Log = ScreenedLog {} { run_and_print() }
 }

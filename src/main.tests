@@ -106,3 +106,28 @@ test "whatever fails, a batch is imported in full or not at all" with scenarios 
     check_all_or_nothing("import books later", reads: ["status books"])
   })
 }
+
+test "a card number isn't shown, wherever it's typed" with scenarios {
+  with_ledger(() => {
+    number = "4111111111111111"
+    write_file("from-{number}", friday.replace("order-1", number).replace("a3", "a{number}"))
+    write_file("swapped", header + "clearing,c1,visa,order-1,{number},2027-01-20,18:00")
+    for command in [
+      "import books from-{number}",
+      "import books swapped",
+      "import books missing-{number}",
+      "calendar books {number} holidays --window 2",
+      "calendar books visa friday --window 2",
+      "calendar {number} visa holidays --window 2",
+      "status books",
+      "status books --{number}",
+      "status books {number}",
+      "{number}",
+    ] {
+      result = run_command(command)
+      expect not (result.stdout + result.stderr).contains("111111")
+    }
+
+    expect output_of("status books").contains("4 records from from-****************\n")
+  })
+}

@@ -5,25 +5,32 @@ import /src/storage/ledger { Batch, CalendarLoad, Ledger }
 import ./input { BadLine, Row }
 import /src/matching/record { Record }
 import ./reports
+import ./screening { Screened, screen }
 
-pub fn load_calendar(folder: Path, network: Str, file: Path, window: Size, replaces: Bool) -> Text {
+pub fn load_calendar(
+  folder: Path,
+  network: Str,
+  file: Path,
+  window: Size,
+  replaces: Bool,
+) -> Screened {
   holidays = input.holidays(io.read_text(file))
   load = CalendarLoad { network, window, holidays, replaces }
   ledger = journal.start_or_change(folder, :calendar(load))
-  reports.network_line(network, ledger.networks[network])
+  screen(ledger, reports.network_line(network, ledger.networks[network]))
 }
 
 // Records that the ledger has already are skipped, so it's safe to run this again after a crash.
-pub fn import_batch(folder: Path, file: Path, name: Str) -> Text {
+pub fn import_batch(folder: Path, file: Path, name: Str) -> Screened {
   rows = input.batch(io.read_text(file))
   var added = 0
-  _ = journal.change(folder, ledger => {
-    records = new_records(ledger, rows)
+  ledger = journal.change(folder, before => {
+    records = new_records(before, rows)
     added = records.size
     if records.is_empty() { none } else { :batch(Batch { name, records }) }
   })
 
-  "imported {added.with_noun("new record", "new records")}, and had {rows.size - added} already\n"
+  screen(ledger, reports.import_line(added, rows.size - added))
 }
 
 fn new_records(ledger: Ledger, rows: [Row]) -> List<Record> {
@@ -39,4 +46,7 @@ fn new_records(ledger: Ledger, rows: [Row]) -> List<Record> {
   records
 }
 
-pub fn status(folder: Path) -> Text { reports.status(journal.read(folder)) }
+pub fn status(folder: Path) -> Screened {
+  ledger = journal.read(folder)
+  screen(ledger, reports.status(ledger))
+}

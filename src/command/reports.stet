@@ -7,6 +7,10 @@ pub fn network_line(network: Str, terms: Terms) -> Text {
   "network {network}: window of {settlement_days(terms.window)}, {holidays}\n"
 }
 
+pub fn import_line(added: Int, skipped: Int) -> Text {
+  "imported {added.with_noun("new record", "new records")}, and had {skipped} already\n"
+}
+
 pub fn status(ledger: Ledger) -> Text {
   var text = ""
   for network, terms in ledger.networks { text.add(network_line(network, terms)) }

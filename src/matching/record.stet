@@ -8,7 +8,11 @@ import ./card { CardNumber, Fingerprint }
 pub type Kind = authorization | reversal | clearing
 
 // Records are about the same transaction if they agree on all three of these.
-pub type Transaction { pub readonly network: Text, card: Fingerprint, pub readonly reference: Text }
+pub type Transaction {
+  pub readonly network: Text,
+  pub readonly card: Fingerprint,
+  pub readonly reference: Text,
+}
 
 pub Transaction is Bytes
 
