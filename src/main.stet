@@ -13,6 +13,8 @@ type Command =
   // load a network's holidays
   | calendar(ledger: cli.File, network: Network, file: cli.File, CalendarOptions)
   | import_batch(ledger: cli.File, file: cli.File)  // add a batch of records
+  | pair(ledger: cli.File)                          // pair clearings with their authorizations
+  | report(ledger: cli.File)                        // print every clearing's verdict, as CSV
   | status(ledger: cli.File)                        // list the networks and batches
 
 Command is cli.Cli { import_batch as "import" }
@@ -34,6 +36,8 @@ fn run(command: Command) -> Screened {
     :calendar(ledger, network, file, options) =>
       commands.load_calendar(ledger.path(), network, file.path(), options.window, options.replace)
     :import_batch(ledger, file) => commands.import_batch(ledger.path(), file.path(), file.text())
+    :pair(ledger) => commands.pair(ledger.path())
+    :report(ledger) => commands.report(ledger.path())
     :status(ledger) => commands.status(ledger.path())
   }
 }

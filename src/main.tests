@@ -51,9 +51,11 @@ test "a calendar adds to the last one, unless it replaces it" with scenarios {
   with_ledger(() => {
     write_file("more", "2027-01-01\n2027-02-15\n")
     _ = output_of("calendar books visa more --window 3")
-    expect output_of("status books") == "network visa: window of 3 settlement days, 3 holidays\n"
+    expect output_of("status books").lines()[0]
+      == "network visa: window of 3 settlement days, 3 holidays"
     _ = output_of("calendar books visa more --window 1 --replace")
-    expect output_of("status books") == "network visa: window of 1 settlement day, 2 holidays\n"
+    expect output_of("status books").lines()[0]
+      == "network visa: window of 1 settlement day, 2 holidays"
   })
 }
 
@@ -112,8 +114,12 @@ test "a card number isn't shown, wherever it's typed" with scenarios {
     number = "4111111111111111"
     write_file("from-{number}", friday.replace("order-1", number).replace("a3", "a{number}"))
     write_file("swapped", header + "clearing,c1,visa,order-1,{number},2027-01-20,18:00")
+    write_file("later", later.replace("order-1", number).replace("c2", "c5555-5555-5555-4444"))
     for command in [
       "import books from-{number}",
+      "import books later",
+      "pair books",
+      "report books",
       "import books swapped",
       "import books missing-{number}",
       "calendar books {number} holidays --window 2",
@@ -125,9 +131,63 @@ test "a card number isn't shown, wherever it's typed" with scenarios {
       "{number}",
     ] {
       result = run_command(command)
-      expect not (result.stdout + result.stderr).contains("111111")
+      shown = result.stdout + result.stderr
+      expect not shown.contains("111111") and not shown.contains("5555")
     }
 
     expect output_of("status books").contains("4 records from from-****************\n")
   })
+}
+
+fn with_batches(scene: fn()) {
+  with_ledger(() => {
+    for batch in ["friday", "later"] { _ = output_of("import books {batch}") }
+    scene()
+  })
+}
+
+const verdicts = """
+  clearing,network,reference,presented,authorization,authorized,settlement_days,window,verdict,reason
+  c1,visa,order-1,2027-01-20,a1,2027-01-15,2,2,qualified,in_window
+  c2,visa,order-2,2027-01-21,a2,2027-01-15,3,2,downgraded,late
+  c3,visa,order-3,2027-01-21,a3,2027-01-15,3,2,qualified,reversed
+  c4,visa,order-4,2027-01-21,a5,2027-01-19,2,2,qualified,in_window
+  c5,visa,order-5,2027-01-21,,,,,unpaired,
+
+  """
+
+test "each clearing is paired once, and gets its verdict" with scenarios {
+  with_batches(() => {
+    totals = "4 pairings in all, with 1 clearing and 1 authorization unpaired\n"
+    expect output_of("pair books") == "made 4 new pairings\n{totals}"
+    expect output_of("pair books") == "made 0 new pairings\n{totals}"
+    expect output_of("report books") == verdicts
+    expect output_of("status books") == """
+      network visa: window of 2 settlement days, 1 holiday
+      batch 1: 4 records from friday
+      batch 2: 8 records from later
+      {totals}
+      """
+  })
+}
+
+test "a holiday that's loaded later lifts a downgrade" with scenarios {
+  with_batches(() => {
+    _ = output_of("pair books")
+    write_file("more", "2027-01-21")
+    _ = output_of("calendar books visa more --window 2")
+    expect output_of("report books").contains(",a2,2027-01-15,2,2,qualified,in_window\n")
+  })
+}
+
+test "a reference can't run as a formula, or control the terminal" with scenarios {
+  with_ledger(() => {
+    write_file("odd", header + "clearing,c1,visa,4111111111111111,=A1\u{1b}[2J,2027-01-20,18:00")
+    _ = output_of("import books odd")
+    expect output_of("report books").contains("'=A1\u{fffd}[2J")
+  })
+}
+
+test "whatever fails, no pairing is lost or doubled" with scenarios {
+  with_batches(() => check_all_or_nothing("pair books", reads: ["status books", "report books"]))
 }

@@ -3,6 +3,7 @@ import io
 import /src/storage/journal
 import /src/storage/ledger { Batch, CalendarLoad, Ledger }
 import ./input { BadLine, Row }
+import /src/matching/pairing
 import /src/matching/record { Record }
 import ./reports
 import ./screening { Screened, screen }
@@ -44,6 +45,22 @@ fn new_records(ledger: Ledger, rows: [Row]) -> List<Record> {
   }
 
   records
+}
+
+pub fn pair(folder: Path) -> Screened {
+  var added = 0
+  ledger = journal.change(folder, before => {
+    pairings = pairing.propose(before.book)
+    added = pairings.size
+    if pairings.is_empty() { none } else { :pairings(pairings) }
+  })
+
+  screen(ledger, reports.pair_line(ledger.book, added))
+}
+
+pub fn report(folder: Path) -> Screened {
+  ledger = journal.read(folder)
+  screen(ledger, reports.verdicts(ledger))
 }
 
 pub fn status(folder: Path) -> Screened {

@@ -1,5 +1,9 @@
 // Words what the ledger holds.
-import /src/matching/verdict { Terms }
+import csv
+import time { Date }
+import /src/matching/book { Book, Position }
+import /src/matching/record { Kind }
+import /src/matching/verdict { Terms, Verdict }
 import /src/storage/ledger { Ledger }
 
 pub fn network_line(network: Str, terms: Terms) -> Text {
@@ -11,6 +15,20 @@ pub fn import_line(added: Int, skipped: Int) -> Text {
   "imported {added.with_noun("new record", "new records")}, and had {skipped} already\n"
 }
 
+pub fn pair_line(book: Book, added: Int) -> Text {
+  "made {added.with_noun("new pairing", "new pairings")}\n{pairing_totals(book)}"
+}
+
+fn pairing_totals(book: Book) -> Text {
+  paired = book.authorization_of.size
+  clearings = (count_of(book, :clearing) - paired).with_noun("clearing", "clearings")
+  authorizations =
+    (count_of(book, :authorization) - paired).with_noun("authorization", "authorizations")
+  "{paired.with_noun("pairing", "pairings")} in all, with {clearings} and {authorizations} unpaired\n"
+}
+
+fn count_of(book: Book, kind: Kind) -> Int { book.records.count(record => record.kind == kind) }
+
 pub fn status(ledger: Ledger) -> Text {
   var text = ""
   for network, terms in ledger.networks { text.add(network_line(network, terms)) }
@@ -19,7 +37,64 @@ pub fn status(ledger: Ledger) -> Text {
     text.add("batch {index + 1}: {size} from {batch.name}\n")
   }
 
-  text
+  text + pairing_totals(ledger.book)
+}
+
+data VerdictRow {
+  clearing: Str,
+  network: Str,
+  reference: Str,
+  presented: Date,
+  authorization: Str? = none,
+  authorized: Date? = none,
+  settlement_days: Int? = none,
+  window: Int? = none,
+  verdict: Str = "unpaired",
+  reason: Str? = none,
+}
+
+VerdictRow is csv.Csv
+
+// A row for each clearing, in the order of import.
+pub fn verdicts(ledger: Ledger) -> Text {
+  var sheet = csv.Writer.for_people(',', line_ending: :lf)
+  sheet.write_header<VerdictRow>()
+  for position, record in ledger.book.records {
+    if record.kind is not :clearing { continue }
+    sheet.write_record(verdict_row(ledger, position)) catch _ { panic("every field fits a cell") }
+  }
+
+  sheet.take_text()
+}
+
+fn verdict_row(ledger: Ledger, position: Position) -> VerdictRow {
+  clearing = ledger.book.records[position]
+  row = VerdictRow {
+    clearing: clearing.id,
+    network: clearing.transaction.network,
+    reference: clearing.transaction.reference,
+    presented: clearing.date(),
+  }
+
+  verdict = ledger.verdict_on(position) else return row
+  authorization = ledger.book.records[verdict.pairing.authorization]
+  VerdictRow {
+    ..row,
+    authorization: authorization.id,
+    authorized: authorization.date(),
+    settlement_days: verdict.settlement_days,
+    window: verdict.window,
+    verdict: outcome(verdict),
+    reason: match verdict.reason {
+      :in_window => "in_window"
+      :reversed(_) => "reversed"
+      :late => "late"
+    },
+  }
+}
+
+fn outcome(verdict: Verdict) -> Literal {
+  if verdict.is_downgraded() { "downgraded" } else { "qualified" }
 }
 
 fn settlement_days(count: Int) -> Text { count.with_noun("settlement day", "settlement days") }
