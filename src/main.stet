@@ -15,6 +15,7 @@ type Command =
   | import_batch(ledger: cli.File, file: cli.File)  // add a batch of records
   | pair(ledger: cli.File)                          // pair clearings with their authorizations
   | report(ledger: cli.File)                        // print every clearing's verdict, as CSV
+  | explain(ledger: cli.File, id: Text)             // say why a clearing got its verdict
   | status(ledger: cli.File)                        // list the networks and batches
 
 Command is cli.Cli { import_batch as "import" }
@@ -38,6 +39,7 @@ fn run(command: Command) -> Screened {
     :import_batch(ledger, file) => commands.import_batch(ledger.path(), file.path(), file.text())
     :pair(ledger) => commands.pair(ledger.path())
     :report(ledger) => commands.report(ledger.path())
+    :explain(ledger, id) => commands.explain(ledger.path(), id)
     :status(ledger) => commands.status(ledger.path())
   }
 }
@@ -51,6 +53,7 @@ fn run_and_print() -> u8 {
   output = run(command) catch e {
     return match e {
       BadLine(bad) => complain(refused, "line {bad.line}: {bad.problem}")
+      commands.UnknownId(_) => complain(refused, "no record has that id")
       journal.Problem(problem) => complain(disk_failed, problem.message)
       io.Error(failure) => complain(disk_failed, "{failure}")
       error.Error(failure) => complain(disk_failed, "{failure.detail()}")

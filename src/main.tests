@@ -120,6 +120,9 @@ test "a card number isn't shown, wherever it's typed" with scenarios {
       "import books later",
       "pair books",
       "report books",
+      "explain books c1",
+      "explain books c5555-5555-5555-4444",
+      "explain books {number}",
       "import books swapped",
       "import books missing-{number}",
       "calendar books {number} holidays --window 2",
@@ -190,4 +193,57 @@ test "a reference can't run as a formula, or control the terminal" with scenario
 
 test "whatever fails, no pairing is lost or doubled" with scenarios {
   with_batches(() => check_all_or_nothing("pair books", reads: ["status books", "report books"]))
+}
+
+test "a verdict is explained, from either side of its pairing" with scenarios {
+  with_batches(() => {
+    _ = output_of("pair books")
+    expect output_of("explain books c2") == """
+      Clearing c2 is downgraded.
+      It was presented 3 settlement days after authorization a2.
+      That exceeds the window of 2, and no reversal lies between them.
+      Not counted: 2 weekend days and 1 holiday (2027-01-18).
+
+      History of order-2 on visa:
+        2027-01-15 10:00:00  authorization a2, from batch 1, paired with c2
+        2027-01-21 18:00:00  clearing c2, from batch 2, paired with a2
+
+      """
+    expect output_of("explain books a5") == """
+      Clearing c4 is qualified.
+      It was presented 2 settlement days after authorization a5.
+      That is within the window of 2.
+      Not counted: 0 weekend days and 0 holidays.
+
+      History of order-4 on visa:
+        2027-01-15 12:00:00  authorization a4, from batch 1
+        2027-01-19 08:30:00  reversal r4, from batch 2
+        2027-01-19 08:30:00  authorization a5, from batch 2, paired with c4
+        2027-01-21 18:00:00  clearing c4, from batch 2, paired with a5
+
+      """
+    expect output_of("explain books c3").lines()[2]
+      == "That exceeds the window of 2, but reversal r3 lies between them."
+  })
+}
+
+test "so is the lack of one" with scenarios {
+  with_batches(() => {
+    for (id, start) in [
+      ("c1", "There's no verdict, as clearing c1 is unpaired.\nThe next run of pair will pair it."),
+      (
+        "c5",
+        "There's no verdict, as clearing c5 is unpaired.\nNo authorization before it is open.",
+      ),
+      (
+        "a4",
+        "There's no verdict, as authorization a4 is unpaired.\nNo clearing is waiting for it.",
+      ),
+      ("r3", "Reversal r3 has no verdict of its own.\n\nHistory of order-3"),
+    ] {
+      expect output_of("explain books {id}").starts_with(start)
+    }
+
+    expect run_command("explain books c9") == failure(1, "no record has that id")
+  })
 }

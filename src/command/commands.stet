@@ -2,11 +2,14 @@
 import io
 import /src/storage/journal
 import /src/storage/ledger { Batch, CalendarLoad, Ledger }
+import ./explanation
 import ./input { BadLine, Row }
 import /src/matching/pairing
 import /src/matching/record { Record }
 import ./reports
 import ./screening { Screened, screen }
+
+pub data UnknownId {}
 
 pub fn load_calendar(
   folder: Path,
@@ -61,6 +64,12 @@ pub fn pair(folder: Path) -> Screened {
 pub fn report(folder: Path) -> Screened {
   ledger = journal.read(folder)
   screen(ledger, reports.verdicts(ledger))
+}
+
+pub fn explain(folder: Path, id: Str) -> Screened {
+  ledger = journal.read(folder)
+  position = ledger.book.find(id) else fail UnknownId {}
+  screen(ledger, explanation.explain(ledger, position))
 }
 
 pub fn status(folder: Path) -> Screened {

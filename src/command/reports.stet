@@ -93,8 +93,8 @@ fn verdict_row(ledger: Ledger, position: Position) -> VerdictRow {
   }
 }
 
-fn outcome(verdict: Verdict) -> Literal {
+pub fn outcome(verdict: Verdict) -> Literal {
   if verdict.is_downgraded() { "downgraded" } else { "qualified" }
 }
 
-fn settlement_days(count: Int) -> Text { count.with_noun("settlement day", "settlement days") }
+pub fn settlement_days(count: Int) -> Text { count.with_noun("settlement day", "settlement days") }

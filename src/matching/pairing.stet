@@ -26,6 +26,16 @@ pub fn propose(book: Book) -> List<Pairing> {
   pairings
 }
 
+// Every record of this transaction, in the order that pairing takes them.
+pub fn history_of(book: Book, transaction: Transaction) -> List<Position> {
+  var positions = List<Position>()
+  for position, record in book.records {
+    if record.transaction == transaction { positions.push(position) }
+  }
+
+  in_time_order(book, positions)
+}
+
 // Of records with the same time, clearings come last, and otherwise the first imported is first.
 fn in_time_order(book: Book, positions: [Position]) -> List<Position> {
   positions.sorted_by(position => {

@@ -69,6 +69,11 @@ fn Ledger.add_batch(edit self, take batch: Batch) {
   @batches.push(BatchSpan { name, start, end: @book.records.size })
 }
 
+// Batches are numbered from 1.
+pub fn Ledger.batch_number_of(self, position: Position) -> Int {
+  @batches.partition_point(batch => batch.end <= position) + 1
+}
+
 pub fn Ledger.terms_for(self, record: Record) -> read Terms {
   @networks.get(record.transaction.network) else panic("a record's network has a calendar")
 }

@@ -1,0 +1,85 @@
+// Explains one verdict in words, with the days that were skipped and the transaction's history.
+import time { Date }
+import /src/matching/book { Book, Position }
+import /src/matching/pairing
+import /src/matching/verdict { Verdict }
+import /src/storage/ledger { Ledger }
+import ./reports { outcome, settlement_days }
+
+// For a paired authorization, this explains its clearing's verdict.
+pub fn explain(ledger: Ledger, position: Position) -> Text {
+  clearing = ledger.book.clearing_of.get(position) else position
+  summary = if ledger.verdict_on(clearing) is some(verdict) {
+    decision(ledger.book, verdict) + day_count(ledger, verdict)
+  } else {
+    no_verdict(ledger.book, position)
+  }
+
+  summary + history(ledger, position)
+}
+
+fn decision(book: Book, verdict: Verdict) -> Text {
+  clearing = book.records[verdict.pairing.clearing].id
+  authorization = book.records[verdict.pairing.authorization].id
+  window = "the window of {verdict.window}"
+  why = match verdict.reason {
+    :in_window => "That is within {window}"
+    :reversed(by) => "That exceeds {window}, but reversal {book.records[by].id} lies between them"
+    :late => "That exceeds {window}, and no reversal lies between them"
+  }
+
+  """
+    Clearing {clearing} is {outcome(verdict)}.
+    It was presented {settlement_days(verdict.settlement_days)} after authorization {authorization}.
+    {why}.
+
+    """
+}
+
+fn day_count(ledger: Ledger, verdict: Verdict) -> Text {
+  clearing = ledger.book.records[verdict.pairing.clearing]
+  from = ledger.book.records[verdict.pairing.authorization].date()
+  to = clearing.date()
+  calendar = ledger.terms_for(clearing).calendar
+  holidays = calendar.holidays.sorted()
+    .map(day => Date.from_day_number(day))
+    .filter(date => from < date <= to and calendar.kind_of(date) is :holiday)
+  weekend_days = time.days_between(from, to) - verdict.settlement_days - holidays.size
+  listed = if holidays.is_empty() { "" } else { " ({holidays.map(it => "{it}").join(", ")})" }
+  "Not counted: {weekend_days.with_noun("weekend day", "weekend days")} and "
+    + "{holidays.size.with_noun("holiday", "holidays")}{listed}.\n"
+}
+
+fn no_verdict(book: Book, position: Position) -> Text {
+  record = book.records[position]
+  if record.kind is :reversal { return "Reversal {record.id} has no verdict of its own.\n" }
+  is_ready =
+    pairing.propose(book).any(it => position == it.clearing or position == it.authorization)
+  why = if is_ready {
+    "The next run of pair will pair it"
+  } else if record.kind is :clearing {
+    "No authorization before it is open"
+  } else {
+    "No clearing is waiting for it"
+  }
+
+  "There's no verdict, as {record.kind} {record.id} is unpaired.\n{why}.\n"
+}
+
+fn history(ledger: Ledger, of: Position) -> Text {
+  book = ledger.book
+  transaction = book.records[of].transaction
+  var text = "\nHistory of {transaction.reference} on {transaction.network}:\n"
+  for position in pairing.history_of(book, transaction) {
+    record = book.records[position]
+    text.add("  {record.date()} {time.time_of_day(record.at)}  {record.kind} {record.id}")
+    text.add(", from batch {ledger.batch_number_of(position)}")
+    if (book.authorization_of.get(position) else book.clearing_of.get(position)) is some(partner) {
+      text.add(", paired with {book.records[partner].id}")
+    }
+
+    text.push('\n')
+  }
+
+  text
+}
