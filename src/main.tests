@@ -1,5 +1,8 @@
 // These tests run the real main on a simulated machine.
-import server/scenarios { CommandResult, check_all_or_nothing, run_command, write_file }
+import server/scenarios {
+  CommandResult, check_all_or_nothing, check_concurrent, power_loss, read_file_bytes, run_command,
+  write_file,
+}
 
 const header = "kind,id,network,card,reference,date,time\n"
 
@@ -245,5 +248,64 @@ test "so is the lack of one" with scenarios {
     }
 
     expect run_command("explain books c9") == failure(1, "no record has that id")
+  })
+}
+
+table Concurrent | arguments: Str {
+  import_batch   | "import books later"
+  pair           | "pair books"
+  calendar       | "calendar books visa holidays --window 1"
+  report         | "report books"
+}
+
+test "two commands at once act as if one ran after the other" (
+  first: Concurrent,
+  second: Concurrent,
+) with scenarios {
+  with_ledger(() => {
+    write_file("first", friday + "\nclearing,c1,visa,4111111111111111,order-1,2027-01-20,18:00")
+    _ = output_of("import books first")
+    check_concurrent(first.arguments, second.arguments, reads: ["status books", "report books"])
+  })
+}
+
+test "what was acknowledged outlasts any failure of the commands after it" with scenarios {
+  with_ledger(() => {
+    _ = output_of("import books friday")
+    var is_acknowledged = false
+    simulate(() => {
+      is_acknowledged = run_command("import books later").exit_code == 0
+      _ = run_command("pair books")
+    })
+
+    power_loss()
+    status = run_command("status books").stdout
+    expect status.contains("batch 1: 4 records from friday\n")
+    if is_acknowledged { expect status.contains("batch 2: 8 records from later\n") }
+    for command in ["import books later", "pair books"] {
+      expect run_command(command).exit_code == 0
+    }
+
+    expect output_of("report books") == verdicts
+  })
+}
+
+test "a crash while a ledger is being started doesn't block the next try" with scenarios {
+  with_ledger(() => {
+    simulate(() => { _ = run_command("calendar new visa holidays --window 2") })
+    expect run_command("calendar new visa holidays --window 2").exit_code == 0
+    power_loss()
+    expect run_command("status new").stdout == output_of("status books")
+  })
+}
+
+test "a journal that's damaged or cut short is refused, and not read in part" with scenarios {
+  with_batches(() => {
+    var journal = read_file_bytes("books/journal.0") else panic("there's a journal")
+    at = journal.find_bytes("order-5") else panic("the last batch is in it")
+    if each(true, false) { journal[at] = 'x' } else { journal.truncate(at) }
+    write_file("books/journal.0", journal)
+    result = run_command("status books")
+    expect (result.exit_code, result.stdout[..]) == (3, "")
   })
 }
