@@ -100,6 +100,14 @@ pub fn Book.is_paired(self, position: Position) -> Bool {
 }
 
 pub fn Book.pair(edit self, pairing: Pairing) {
+  // Only a wrong or repeated pairing is refused.
+  claim succeeds
+    == (pairing.clearing < @records.size
+      and pairing.authorization < @records.size
+      and belong_together(@records[pairing.authorization], @records[pairing.clearing])
+      and not (old @authorization_of).has(pairing.clearing)
+      and not (old @clearing_of).has(pairing.authorization))
+
   claim if succeeds {
     @authorization_of.get(pairing.clearing) == pairing.authorization
   }

@@ -50,8 +50,12 @@ fn with_log<E>(folder: Path, decide: fn(Ledger) -> Entry? fails E) -> Ledger {
 }
 
 fn commit<E>(edit ledger: Ledger, decide: fn(Ledger) -> Entry? fails E) {
+  // A command writes at most one record, and succeeds only once the log has synced its last one.
   claim wal.write.calls.size <= 1
-  claim if succeeds { wal.wait_synced returned true }
+  claim if succeeds {
+    any wal.last_seq() returned newest { wal.wait_synced(newest) returned true }
+  }
+
   claim before wal.write(_) { not wal.last_seq called }
 
   if decide(ledger) is some(entry) {

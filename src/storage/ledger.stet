@@ -80,6 +80,18 @@ pub fn Ledger.terms_for(self, record: Record) -> read Terms {
 
 // Returns none unless there's a paired clearing at this position.
 pub fn Ledger.verdict_on(self, clearing: Position) -> Verdict? {
+  // Every paired clearing is judged with its own authorization, and by its own network's terms.
+  claim (result is not none) == @book.authorization_of.has(clearing)
+  claim if result is some(found) {
+    found.pairing.clearing == clearing
+      and found.pairing.authorization == @book.authorization_of[clearing]
+      and found == verdict.judge(
+        @book,
+        found.pairing,
+        @networks[@book.records[clearing].transaction.network],
+      )
+  }
+
   authorization = try @book.authorization_of.get(clearing)
   verdict.judge(@book, Pairing { clearing, authorization }, @terms_for(@book.records[clearing]))
 }
