@@ -8,6 +8,8 @@
   reason, `reversed`, so that the team can find them all.
 - **Should a verdict ever be frozen?** Pairings are final, but a verdict is worked out from what the
   ledger holds now. A holiday, a window or a reversal that's loaded later changes it.
+- **How should a wrong record be corrected?** The spec has no way, so a record that's been imported
+  can't be changed or removed.
 
 ## Rules that must always hold
 1. Adding a holiday never increases the number of settlement days between two dates.
@@ -24,3 +26,16 @@
 - Records with the same date and time count in the order they were imported, except that clearings
   come after the others.
 - A pairing stays even if a better authorization is imported later.
+- A reversal at the very time of presentment lies between authorization and presentment.
+- Amounts play no part in pairing. A batch's other columns are ignored, and aren't saved.
+- A card must have 12 to 19 digits and a correct Luhn check digit, which also catches swapped
+  columns. Spaces and dashes in it are ignored.
+- Networks, references and ids are compared exactly, apart from the spaces around them.
+- An id that appears twice in a file, or that the ledger has for a different record, refuses the
+  batch. A batch with no new records isn't listed by `status`.
+- References, ids and file names are saved as they came, even if one holds a card number.
+- `report` puts a ' before a cell that a spreadsheet would run as a formula or change as a number.
+- Commands on one ledger wait for each other. Even those that only read need to write in its folder,
+  and after a crash or a failed write they need room there for a copy of the journal.
+- A damaged journal stops every command. But damage to the last entry, if the command that wrote it
+  crashed, looks like the crash itself, so that entry is dropped with a message.
