@@ -37,5 +37,5 @@
 - `report` puts a ' before a cell that a spreadsheet would run as a formula or change as a number.
 - Commands on one ledger wait for each other. Even those that only read need to write in its folder,
   and after a crash or a failed write they need room there for a copy of the journal.
-- A damaged journal stops every command. But damage to the last entry, if the command that wrote it
+- A damaged journal stops every command. But damage to the last entry, if the last command
   crashed, looks like the crash itself, so that entry is dropped with a message.

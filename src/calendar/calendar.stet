@@ -35,8 +35,6 @@ pub fn Calendar.add_holiday(edit self, date: Date) {
   // Adding a holiday never increases the number of settlement days between two dates.
   claim every from: DayNumber, to: DayNumber {
     days_counted(@holidays, from, to) <= days_counted(old @holidays, from, to)
-  } by {
-    more_holidays_count_less(old @holidays, @holidays, from, to)
   }
 
   @holidays.push_unique(date.day_number())
@@ -92,13 +90,4 @@ proof fn one_more_day(holidays: [DayNumber], from: Int, to: Int) {
   claim holidays.count(day => from < day <= to and is_weekday(day))
     == holidays.count(day => from < day <= to - 1 and is_weekday(day))
       + if is_weekday(to) { holidays.count(day => day == to) } else { 0 }
-}
-
-proof fn more_holidays_count_less(fewer: [DayNumber], more: [DayNumber], from: Int, to: Int) {
-  require every day in fewer { more.has(day) }
-
-  claim days_counted(more, from, to) <= days_counted(fewer, from, to)
-  decreases max(to - from, 0)
-
-  if from < to { more_holidays_count_less(fewer, more, from, to - 1) }
 }
