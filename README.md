@@ -74,5 +74,5 @@ Only tested:
 - That acknowledged batches and pairings survive, whole and once. The tests simulate kills, power
   cuts, failing disks and overlapping commands, and kill the built program as it works through
   400,000 records.
-- Reading the files, wording the reports, and hiding a card number that's typed in the wrong place.
+- Reading the files and their dates, wording the reports, and hiding a misplaced card number.
   The card column itself is sealed, so the compiler lets only src/matching/card.stet open it.
