@@ -10,6 +10,11 @@
   ledger holds now. A holiday, a window or a reversal that's loaded later changes it.
 - **How should a wrong record be corrected?** The spec has no way, so a record that's been imported
   can't be changed or removed.
+- **How much of a long id or reference may be hidden?** A card that no record has can only be told
+  by its form, so about one in ten ordinary numbers of 12 to 19 digits is printed as stars too, and
+  more if they have several groups. `explain` still takes such an id. A card that no record has is
+  *not* hidden if other digits touch it, or if letters split it, since nearly every long number
+  (such as a 23-digit acquirer reference) and every UUID has some part that passes the Luhn check.
 
 ## Rules that must always hold
 1. Adding a holiday never increases the number of settlement days between two dates.

@@ -3,6 +3,7 @@ import server/scenarios {
   CommandResult, check_all_or_nothing, check_concurrent, power_loss, read_file_bytes, run_command,
   write_file,
 }
+import shlex
 
 const header = "kind,id,network,card,reference,date,time\n"
 
@@ -142,6 +143,74 @@ test "a card number isn't shown, wherever it's typed" with scenarios {
     }
 
     expect output_of("status books").contains("4 records from from-****************\n")
+  })
+}
+
+// No record has the second number as its card.
+test "nor is one that's grouped by any mark, or that the ledger doesn't know" with scenarios {
+  groups: [Str; 4] = each(["4111", "1111", "1111", "1111"], ["5555", "5555", "5555", "4444"])
+  typed = groups.join(each("", "/", ",", "\t", "\n", "\"", "\u{a0}"))
+  cell = "\"{typed.replace("\"", "\"\"")}\""
+  with_ledger(() => {
+    write_file(
+      "odd",
+      header + """
+        authorization,{cell},{cell},4111111111111111,{cell},2027-01-15,09:00
+        clearing,{cell.replace_first("\"", "\"c")},{cell},4111111111111111,{cell},2027-01-20,18:00
+        """,
+    )
+    commands: List<List<Text>> = [
+      ["calendar", "books", typed, "holidays", "--window", groups.join("")],
+      ["import", "books", "odd"],
+      ["explain", "books", typed],
+      ["pair", "books"],
+      ["explain", "books", typed],
+      ["report", "books"],
+      ["status", "books"],
+    ]
+
+    for arguments in commands {
+      result = run_command(shlex.join(arguments))
+      expect result.exit_code == 0 and not shows_digits_of(result, groups)
+    }
+
+    expect not shows_digits_of(run_command(shlex.join(["import", "books", typed])), groups)
+    expect not shows_digits_of(run_command(shlex.join([typed])), groups)
+  })
+}
+
+fn shows_digits_of(result: CommandResult, groups: [Str]) -> Bool {
+  groups.any(group => (result.stdout + result.stderr).contains(group.last_bytes(3)))
+}
+
+test "a card is known from a record of any kind" with scenarios {
+  kind = each("authorization", "reversal", "clearing")
+  with_ledger(() => {
+    write_file(
+      "odd",
+      header + "{kind},x,visa,4111111111111111,774111111111111111777,2027-01-20,18:00",
+    )
+    _ = output_of("import books odd")
+    expect output_of("explain books x").contains("History of ********************* on visa")
+  })
+}
+
+// Whatever a number's other digits are, some last digit makes it pass the Luhn check.
+test "dates, times and neighboring cells aren't taken for a card" with scenarios {
+  digit = each(0..=9)
+  with_ledger(() => {
+    write_file("more", "2027-01-19\n2027-02-1{digit}")
+    _ = output_of("calendar books visa more --window 2")
+    write_file(
+      "odd",
+      header + """
+        authorization,1000,visa,4111111111111111,100{digit},2027-01-18,09:00:0{digit}
+        clearing,2000,visa,4111111111111111,100{digit},2027-02-22,18:00
+        """,
+    )
+    for command in ["import books odd", "pair books", "report books", "explain books 2000"] {
+      expect not output_of(command).contains("*")
+    }
   })
 }
 

@@ -7,7 +7,7 @@ import ./input { BadLine, Row }
 import /src/matching/pairing
 import /src/matching/record { Record }
 import ./reports
-import ./screening { Screened, screen }
+import ./screening { Screened, screen, screen_sheet }
 
 pub data UnknownId {}
 
@@ -21,7 +21,7 @@ pub fn load_calendar(
   holidays = input.holidays(io.read_text(file))
   load = CalendarLoad { network, window, holidays, replaces }
   ledger = journal.start_or_change(folder, :calendar(load))
-  screen(ledger, reports.network_line(network, ledger.networks[network]))
+  screen(ledger, [reports.network_line(network, ledger.networks[network])])
 }
 
 // Records that the ledger has already are skipped, so it's safe to run this again after a crash.
@@ -34,7 +34,7 @@ pub fn import_batch(folder: Path, file: Path, name: Str) -> Screened {
     if records.is_empty() { none } else { :batch(Batch { name, records }) }
   })
 
-  screen(ledger, reports.import_line(added, rows.size - added))
+  screen(ledger, [reports.import_line(added, rows.size - added)])
 }
 
 fn new_records(ledger: Ledger, rows: [Row]) -> List<Record> {
@@ -58,12 +58,12 @@ pub fn pair(folder: Path) -> Screened {
     if pairings.is_empty() { none } else { :pairings(pairings) }
   })
 
-  screen(ledger, reports.pair_line(ledger.book, added))
+  screen(ledger, [reports.pair_line(ledger.book, added)])
 }
 
 pub fn report(folder: Path) -> Screened {
   ledger = journal.read(folder)
-  screen(ledger, reports.verdicts(ledger))
+  screen_sheet(ledger, reports.verdicts(ledger))
 }
 
 pub fn explain(folder: Path, id: Str) -> Screened {

@@ -6,13 +6,14 @@ import /src/matching/verdict { Verdict }
 import /src/storage/ledger { Ledger }
 import ./reports { outcome, settlement_days }
 
-// For a paired authorization, this explains its clearing's verdict.
-pub fn explain(ledger: Ledger, position: Position) -> Text {
+// For a paired authorization, this explains its clearing's verdict. The result is in pieces, as
+// `screen` takes them.
+pub fn explain(ledger: Ledger, position: Position) -> List<Text> {
   clearing = ledger.book.clearing_of.get(position) else position
-  summary = if ledger.verdict_on(clearing) is some(verdict) {
-    decision(ledger.book, verdict) + day_count(ledger, verdict)
+  summary: List<Text> = if ledger.verdict_on(clearing) is some(verdict) {
+    [decision(ledger.book, verdict)] + day_count(ledger, verdict)
   } else {
-    no_verdict(ledger.book, position)
+    [no_verdict(ledger.book, position)]
   }
 
   summary + history(ledger, position)
@@ -36,7 +37,7 @@ fn decision(book: Book, verdict: Verdict) -> Text {
     """
 }
 
-fn day_count(ledger: Ledger, verdict: Verdict) -> Text {
+fn day_count(ledger: Ledger, verdict: Verdict) -> List<Text> {
   clearing = ledger.book.records[verdict.pairing.clearing]
   from = ledger.book.records[verdict.pairing.authorization].date()
   to = clearing.date()
@@ -45,9 +46,17 @@ fn day_count(ledger: Ledger, verdict: Verdict) -> Text {
     .map(day => Date.from_day_number(day))
     .filter(date => from < date <= to and calendar.kind_of(date) is :holiday)
   weekend_days = time.days_between(from, to) - verdict.settlement_days - holidays.size
-  listed = if holidays.is_empty() { "" } else { " ({holidays.map(it => "{it}").join(", ")})" }
-  "Not counted: {weekend_days.with_noun("weekend day", "weekend days")} and "
-    + "{holidays.size.with_noun("holiday", "holidays")}{listed}.\n"
+  var pieces: List<Text> = [
+    "Not counted: {weekend_days.with_noun("weekend day", "weekend days")} and ",
+    holidays.size.with_noun("holiday", "holidays"),
+  ]
+
+  for index, date in holidays {
+    pieces.push(if index == 0 { " ({date}" } else { ", {date}" })
+  }
+
+  pieces.push(if holidays.is_empty() { ".\n" } else { ").\n" })
+  pieces
 }
 
 fn no_verdict(book: Book, position: Position) -> Text {
@@ -66,20 +75,22 @@ fn no_verdict(book: Book, position: Position) -> Text {
   "There's no verdict, as {record.kind} {record.id} is unpaired.\n{why}.\n"
 }
 
-fn history(ledger: Ledger, of: Position) -> Text {
+fn history(ledger: Ledger, of: Position) -> List<Text> {
   book = ledger.book
   transaction = book.records[of].transaction
-  var text = "\nHistory of {transaction.reference} on {transaction.network}:\n"
+  var pieces: List<Text> = ["\nHistory of {transaction.reference} on {transaction.network}:\n"]
   for position in pairing.history_of(book, transaction) {
     record = book.records[position]
-    text.add("  {record.date()} {time.time_of_day(record.at)}  {record.kind} {record.id}")
-    text.add(", from batch {ledger.batch_number_of(position)}")
+    pieces.push("  {record.date()}")
+    pieces.push(" {time.time_of_day(record.at)}")
+    pieces.push("  {record.kind} {record.id}")
+    pieces.push(", from batch {ledger.batch_number_of(position)}")
     if (book.authorization_of.get(position) else book.clearing_of.get(position)) is some(partner) {
-      text.add(", paired with {book.records[partner].id}")
+      pieces.push(", paired with {book.records[partner].id}")
     }
 
-    text.push('\n')
+    pieces.push("\n")
   }
 
-  text
+  pieces
 }

@@ -29,15 +29,14 @@ fn pairing_totals(book: Book) -> Text {
 
 fn count_of(book: Book, kind: Kind) -> Int { book.records.count(record => record.kind == kind) }
 
-pub fn status(ledger: Ledger) -> Text {
-  var text = ""
-  for network, terms in ledger.networks { text.add(network_line(network, terms)) }
+pub fn status(ledger: Ledger) -> List<Text> {
+  var lines = ledger.networks.map((network, terms) => network_line(network, terms))
   for index, batch in ledger.batches {
     size = (batch.end - batch.start).with_noun("record", "records")
-    text.add("batch {index + 1}: {size} from {batch.name}\n")
+    lines.push("batch {index + 1}: {size} from {batch.name}\n")
   }
 
-  text + pairing_totals(ledger.book)
+  lines + [pairing_totals(ledger.book)]
 }
 
 data VerdictRow {

@@ -2,23 +2,57 @@
 // turn up anywhere that people type: in a reference, an id, a file's name or an argument.
 import printf
 import system
-import /src/matching/card
+import /src/matching/card { Fingerprint }
 import /src/storage/ledger { Ledger }
 
-// Text that's fit for standard output. Only `screen` can make one.
+// Text that's fit for standard output. Only this module can make one.
 pub type Screened { pub readonly text: Text }
 
-// Hides only the ledger's own cards, since ids and references are often long numbers too.
-pub fn screen(ledger: Ledger, text: Str) -> Screened {
-  cards = Set.of(ledger.book.records.map(record => record.transaction.card))
-  var screened = ""
-  for line in card.hide_known(text, cards).lines() {
-    screened.add(printf.replace_control_chars(line))
-    screened.push('\n')
+// Joins the pieces, with the card numbers in each one hidden. Two numbers that stand side by side,
+// as a date and a time do, belong in separate pieces, or they could be taken for a card. A value
+// that someone typed must never be split between two.
+pub fn screen(ledger: Ledger, pieces: [Text]) -> Screened {
+  cards = cards_in(ledger)
+  var shown = List<u8>()
+  for piece in pieces {
+    start = shown.size
+    shown.extend(piece)
+    card.hide_cards(edit shown[start..], cards)
   }
 
-  Screened { text: screened }
+  without_control_chars(shown)
 }
+
+// Like `screen`, for CSV, in which each cell is a piece.
+pub fn screen_sheet(ledger: Ledger, take sheet: Text) -> Screened {
+  cards = cards_in(ledger)
+  var shown = sheet.into_bytes(), start = 0, is_quoted = false
+  for at in 0..shown.size {
+    if shown[at] == '"' { is_quoted = not is_quoted }
+    if at + 1 == shown.size or (not is_quoted and shown[at] is ',' | '\n') {
+      card.hide_cards(edit shown[start..at + 1], cards)
+      start = at + 1
+    }
+  }
+
+  without_control_chars(shown)
+}
+
+fn cards_in(ledger: Ledger) -> Set<Fingerprint> {
+  Set.of(ledger.book.records.map(record => record.transaction.card))
+}
+
+fn without_control_chars(take shown: List<u8>) -> Screened {
+  var text = ""
+  for line in as_text(shown).lines() {
+    text.add(printf.replace_control_chars(line))
+    text.push('\n')
+  }
+
+  Screened { text }
+}
+
+fn as_text(take shown: List<u8>) -> Text { shown.into_text() else panic("only ASCII was replaced") }
 
 // Covers the libraries' messages as well as ours. They may come before the ledger is open, so every
 // long number is hidden.
@@ -26,7 +60,9 @@ pub data ScreenedLog {}
 
 pub ScreenedLog is Log {
   fn line(self, line: LogLine) {
-    Log.line(system.unquoted_line(card.hide_long_numbers("{line}")))
+    var shown = "{line}".into_bytes()
+    card.hide_long_numbers(edit shown)
+    Log.line(system.unquoted_line(as_text(shown)))
   }
 
   fn record(self, record: system.LogRecord) { @line(record.text()) }

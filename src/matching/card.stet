@@ -29,41 +29,79 @@ internal fn fingerprint(number: CardNumber) -> Fingerprint { fingerprint_of(reve
 
 fn fingerprint_of(digits: [u8]) -> Fingerprint { Fingerprint { digest: sha256.sha256(digits) } }
 
-// Stars out each number that has one of these cards anywhere in it.
-pub fn hide_known(text: Str, cards: Set<Fingerprint>) -> Text {
-  hide_numbers(text, digits => holds_card(digits, cards))
-}
+// Stars out each number that has a card in it. A number runs from one letter to the next, so any
+// mark may group its digits.
+pub fn hide_cards(edit text: [u8], cards: Set<Fingerprint>) {
+  if text.count(byte => byte.is_digit()) < min_digits { return }
 
-// Stars out each number that's long enough to be a card's.
-pub fn hide_long_numbers(text: Str) -> Text {
-  hide_numbers(text, digits => digits.size >= min_digits)
-}
-
-const number_bytes = ascii_set("0123456789 -._")
-
-// A number here is a run of digits and of the marks that people group them by.
-fn hide_numbers(text: Str, should_hide: fn([u8]) -> Bool) -> Text {
-  var shown = copy text.bytes, start = 0
+  is_any_known = has_known_card(text, cards)
+  var start = 0
   while start < text.size {
-    end = text.bytes.skip(start, number_bytes)
-    if end - start >= min_digits
-        and should_hide(text.bytes[start..end].filter(it => it.is_digit())) {
-      for edit byte in shown[start..end] {
-        if byte.is_digit() { byte = '*' }
-      }
+    end = start + (text[start..].find_where(byte => byte.is_letter()) else text.size - start)
+    number = text[start..end]
+    if has_whole_card(number) or (is_any_known and has_known_card(number, cards)) {
+      star_digits(edit text[start..end])
     }
 
     start = end + 1
   }
 
-  shown.into_text() else panic("only ASCII was replaced")
+  // What's left of a known card has letters among its digits.
+  if is_any_known and has_known_card(text, cards) { star_digits(edit text) }
 }
 
-fn holds_card(digits: [u8], cards: Set<Fingerprint>) -> Bool {
-  for start in 0..digits.size {
-    for end in start + min_digits..=min(start + max_digits, digits.size) {
-      part = digits[start..end]
-      if passes_luhn_check(part) and cards.has(fingerprint_of(part)) { return true }
+// Stars out each number that's long enough to be a card's. Here only the start of a word ends a
+// number, since a message writes a tab in a file's name as \x09.
+pub fn hide_long_numbers(edit text: [u8]) {
+  var start = 0
+  for end in 1..=text.size {
+    if end < text.size and not (text[end - 1] == ' ' and text[end].is_letter()) { continue }
+    if text[start..end].count(byte => byte.is_digit()) >= min_digits {
+      star_digits(edit text[start..end])
+    }
+
+    start = end
+  }
+}
+
+fn star_digits(edit text: [u8]) {
+  for edit byte in text {
+    if byte.is_digit() { byte = '*' }
+  }
+}
+
+// Whether some groups of digits in a row make up a card number. Part of a group doesn't count,
+// since nearly every long number has a part that passes the Luhn check.
+fn has_whole_card(number: [u8]) -> Bool {
+  if number.size < min_digits { return false }
+  for start in 0..number.size {
+    if not number[start].is_digit() or (start > 0 and number[start - 1].is_digit()) { continue }
+    var digits = List<u8>()
+    for last in start..number.size {
+      if not number[last].is_digit() { continue }
+      digits.push(number[last])
+      if digits.size > max_digits { break }
+      ends_group = last + 1 == number.size or not number[last + 1].is_digit()
+      if ends_group and is_card_number(digits) { return true }
+    }
+  }
+
+  false
+}
+
+// Whether one of these cards is anywhere among the text's digits.
+fn has_known_card(text: [u8], cards: Set<Fingerprint>) -> Bool {
+  digits = text.filter(byte => byte.is_digit())
+  for end in min_digits..=digits.size {
+    // Hashing is slow, so it's only done where the Luhn check passes.
+    var sum = 0
+    for size in 1..=min(max_digits, end) {
+      sum += luhn_value(digits[end - size], size)
+      if size >= min_digits
+          and sum % 10 == 0
+          and cards.has(fingerprint_of(digits[end - size..end])) {
+        return true
+      }
     }
   }
 
@@ -78,11 +116,12 @@ fn is_card_number(digits: [u8]) -> Bool {
 
 fn passes_luhn_check(digits: [u8]) -> Bool {
   var sum = 0
-  for at, digit in digits {
-    value = Int(digit) - Int('0')
-    is_doubled = (digits.size - at) % 2 == 0
-    sum += if not is_doubled { value } else if value < 5 { 2 * value } else { 2 * value - 9 }
-  }
-
+  for at, digit in digits { sum += luhn_value(digit, digits.size - at) }
   sum % 10 == 0
+}
+
+// Places count from the right, starting at 1.
+fn luhn_value(digit: u8, place: Int) -> Int {
+  value = Int(digit) - Int('0')
+  if place % 2 != 0 { value } else if value < 5 { 2 * value } else { 2 * value - 9 }
 }

@@ -16,20 +16,49 @@ test "a fingerprint depends on the digits, and not on how they're grouped" {
   expect fingerprint_for("4012888888881881") != plain
 }
 
+fn hidden(text: Str, known: [Str] = []) -> Text {
+  var shown = copy text.bytes
+  hide_cards(edit shown, Set.of(known.map(number => fingerprint_for(number))))
+  shown.utf8_lossy()
+}
+
 test "a known card is hidden however it's grouped, and other numbers are left" {
-  cards = Set.of([fingerprint_for("4111111111111111"), fingerprint_for("6205500000000000004")])
-  expect hide_known("ref 4111 1111-1111.1111,é", cards) == "ref **** ****-****.****,é"
-  expect hide_known("x96205500000000000004", cards) == "x********************"
-  others = "4012888888881881,74537604221431003881552,2027-01-04"
-  expect hide_known(others, cards) == others
+  cards: [Str; 2] = ["4111111111111111", "6205500000000000004"]
+  expect hidden("ref 4111 1111-1111.1111,é", cards) == "ref **** ****-****.****,é"
+  expect hidden("x96205500000000000004", cards) == "x********************"
+  expect hidden("7 of 94111/1111,1111\n11119", cards) == "7 of *****/****,****\n*****"
+  expect hidden("4111x1111x1111x1111", cards) == "****x****x****x****"
+  other = each("4012888888881882", "74537604221431003881552", "2027-01-04")
+  expect hidden(other, cards) == other
 }
 
 test "a known card is hidden whatever is around it" (before: Text, after: Text) {
   number = each("500000000009", "4111111111111111", "6205500000000000004")
-  shown = hide_known("{before}{number}{after}", Set.of([fingerprint_for(number)]))
-  expect not shown.contains(number)
+  expect not hidden("{before}{number}{after}", [number]).contains(number)
 }
 
-test "with no cards to go by, every long number is hidden" {
-  expect hide_long_numbers("line 12345678901: 1234-5678-9012") == "line 12345678901: ****-****-****"
+test "a card that no record has is hidden too, unless it's part of a longer group of digits" {
+  number = each("500000000009", "5555555555554444", "6205500000000000004")
+  stars = "*".repeat(number.size)
+  expect hidden(number) == stars
+  expect hidden("7 of c{number}x7") == "7 of c{stars}x7"
+  expect hidden("1/{number} 12/27") == "*/{stars} **/**"
+  expect hidden("5555555555554444123456") == "5555555555554444123456"
+}
+
+test "any mark may group a card's digits" (mark: Char) {
+  if mark is '0'..='9' | 'a'..='z' | 'A'..='Z' { return }
+  expect hidden("5555{mark}5555{mark}5555{mark}4444") == "****{mark}****{mark}****{mark}****"
+}
+
+fn hidden_in_message(text: Str) -> Text {
+  var shown = copy text.bytes
+  hide_long_numbers(edit shown)
+  shown.utf8_lossy()
+}
+
+test hidden_in_message {
+  "line 12345678901: in 1234-5678-9012" => "line 12345678901: in ****-****-****"
+  "1234/5678,9012 is not 1"             => "****/****,**** is not 1"
+  `"1234\x095678\x099012"`              => `"****\x******\x******"`
 }
