@@ -299,7 +299,27 @@ test "a verdict is explained, from either side of its pairing" with scenarios {
   })
 }
 
-test "so is the lack of one" with scenarios {
+test "a batch's first and last records are said to be from it" with scenarios {
+  with_batches(() => {
+    expect output_of("explain books a1").contains("authorization a1, from batch 1\n")
+    expect output_of("explain books a4").contains("authorization a4, from batch 1\n")
+    expect output_of("explain books r3").contains("reversal r3, from batch 2\n")
+    expect output_of("explain books c5").contains("clearing c5, from batch 2\n")
+  })
+}
+
+// Authorization a2 is on Friday the 15th, and its clearing on Thursday the 21st.
+test "the holidays that are listed are those that would have been counted" with scenarios {
+  with_batches(() => {
+    _ = output_of("pair books")
+    write_file("more", ["22", "21", "16", "15", "14"].map(day => "2027-01-{day}\n").join(""))
+    _ = output_of("calendar books visa more --window 2")
+    expect output_of("explain books c2").lines()[3]
+      == "Not counted: 2 weekend days and 2 holidays (2027-01-18, 2027-01-21)."
+  })
+}
+
+test "the lack of a verdict is explained" with scenarios {
   with_batches(() => {
     for (id, start) in [
       ("c1", "There's no verdict, as clearing c1 is unpaired.\nThe next run of pair will pair it."),

@@ -1,6 +1,7 @@
 #!/bin/sh
 # Tests the output and exit codes of the built program, $PROGRAM. It runs in an empty folder.
 set -eu
+umask 022
 
 # Runs a command, saves what it prints in the files out and err, and checks its exit code.
 expect_exit() {
@@ -22,6 +23,10 @@ echo 2027-01-18 > holidays
 expect_exit 0 "$PROGRAM" calendar books visa holidays --window 2
 expect_exit 0 "$PROGRAM" status books
 expect_text out 'network visa: window of 2 settlement days, 1 holiday'
+
+# The ledger holds the fingerprints of cards, so no other user may read it.
+open_to_others=$(ls -ld books books/* | grep -v '^....------' || true)
+[ -z "$open_to_others" ] || { echo "not private: $open_to_others"; exit 1; }
 
 expect_exit 3 "$PROGRAM" calendar books visa missing --window 2
 expect_text err 'no such file or folder'

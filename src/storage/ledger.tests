@@ -17,6 +17,22 @@ test "a record is needed once, and only for a known network" {
   expect ledger.needs(sample(:clearing, "c1", 5)) fails :id_conflict
 }
 
+test "a record that reuses an id is refused, whichever part of it differs" {
+  var ledger = Ledger.new()
+  for network in ["visa", "amex"] { ledger.apply(load(network, 2, [])) }
+  record = sample(:clearing, "c1", 4)
+  ledger.apply(:batch(Batch { name: "monday", records: [record] }))
+  other = each(
+    Record { ..record, kind: :reversal },
+    Record { ..record, at: record.at + 1s },
+    Record { ..record, transaction: transaction(network: "amex") },
+    Record { ..record, transaction: transaction(number: "4012888888881881") },
+    Record { ..record, transaction: transaction(reference: "order-2") },
+  )
+
+  expect ledger.needs(other) fails :id_conflict
+}
+
 // The model below is written from SPEC.md and README.md, and calls none of the program's rules.
 // Its world is small, so that records often share a transaction or a time.
 type Day = Int where 7 <= it <= 14
