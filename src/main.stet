@@ -3,10 +3,15 @@ import cli
 import error
 import io
 import system
+import server/wal
 import ./command/commands
 import ./command/input { BadLine }
 import ./command/screening { Screened, ScreenedLog }
 import ./storage/journal
+
+// No command prints its result before the journal is safe on disk, or writes to it in another way.
+claim before io.with_stdout(_) { journal.commit returned _ }
+claim never uses wal.write except [journal.commit]
 
 // Pairs card authorizations with their clearings, and says which qualify for the better fee rate.
 type Command =
@@ -33,6 +38,9 @@ const refused: u8 = 1
 const disk_failed: u8 = 3
 
 fn run(command: Command) -> Screened {
+  // A command is one turn at the journal, so a crash can't leave half of it.
+  claim journal.commit.calls.size <= 1
+
   match command {
     :calendar(ledger, network, file, options) =>
       commands.load_calendar(ledger.path(), network, file.path(), options.window, options.replace)

@@ -35,13 +35,15 @@ pub fn start_or_change(folder: Path, entry: Entry) -> Ledger {
 }
 
 fn with_log<E>(folder: Path, decide: fn(Ledger) -> Entry? fails E) -> Ledger {
+  claim if succeeds { commit returned _ }
+
   _lock = io.lock("{folder}/")
   var ledger = Ledger.new()
   var log = wal.open_existing(folder, log_name, saved => replay(edit ledger, saved))
   log.disable_checkpoints()  // Nothing is ever removed, so a checkpoint would be no smaller.
   with wal.Wal = edit log {
     tasks.cancel_when(
-      () => commit(edit ledger, decide),
+      () => commit(edit ledger, decide(ledger)),
       () => wal.run_writer(_ => false, _ => true),
     )
   }
@@ -49,16 +51,20 @@ fn with_log<E>(folder: Path, decide: fn(Ledger) -> Entry? fails E) -> Ledger {
   ledger
 }
 
-fn commit<E>(edit ledger: Ledger, decide: fn(Ledger) -> Entry? fails E) {
-  // A command writes at most one record, and succeeds only once the log has synced its last one.
+fn commit(edit ledger: Ledger, take change: Entry?) {
+  // A command writes its own entry as one record, and nothing else.
   claim wal.write.calls.size <= 1
+  claim before wal.write(saved) { old change is some(entry) and saved == bytes.encode(entry) }
+  claim if succeeds and old change is not none { wal.write returned _ }
+
+  // It succeeds only once the log has synced its last record.
   claim if succeeds {
     any wal.last_seq() returned newest { wal.wait_synced(newest) returned true }
   }
 
   claim before wal.write(_) { not wal.last_seq called }
 
-  if decide(ledger) is some(entry) {
+  if take change is some(entry) {
     saved = bytes.encode(entry)
 
     // The entry is applied first, so that one that couldn't be replayed is never saved.
@@ -74,4 +80,9 @@ fn replay(edit ledger: Ledger, saved: [u8]) -> Bool {
   entry = bytes.try_decode<Entry>(saved) else return false
   ledger.apply(entry) catch _ { return false }
   true
+}
+
+// Replay gets back the very entry that was saved.
+pub proof fn entries_read_back(entry: Entry) {
+  claim bytes.try_decode<Entry>(bytes.encode(entry)) == entry
 }
