@@ -40,6 +40,22 @@ pub fn Calendar.add_holiday(edit self, date: Date) {
   @holidays.push_unique(date.day_number())
 }
 
+pub fn Calendar.add_holidays(edit self, dates: [Date]) {
+  claim every day: DayNumber {
+    @holidays.has(day)
+      == ((old @holidays).has(day) or any date in dates { date.day_number() == day })
+  }
+
+  for done, date in dates {
+    invariant every day: DayNumber {
+      @holidays.has(day)
+        == ((old @holidays).has(day) or any added in dates[..done] { added.day_number() == day })
+    }
+
+    @add_holiday(date)
+  }
+}
+
 // A holiday that falls on a weekend is just a weekend day.
 pub fn Calendar.kind_of(self, date: Date) -> DayKind {
   claim (result is :settlement) == settles(@holidays, date.day_number())
@@ -66,6 +82,14 @@ pub fn Calendar.settlement_days(self, from: Date, to: Date) -> Int {
 fn weekdays_through(day: DayNumber) -> Int {
   since_monday = day + 3
   5 * since_monday.floor_div(7) + min(since_monday.floor_mod(7), 4)
+}
+
+// More holidays never mean more settlement days, in whatever order they're listed.
+pub proof fn more_holidays_count_less(fewer: [DayNumber], more: [DayNumber], from: Int, to: Int) {
+  about days_counted(fewer, from, to), days_counted(more, from, to)
+  claim if every day in fewer { more.has(day) } {
+    days_counted(more, from, to) <= days_counted(fewer, from, to)
+  }
 }
 
 proof fn count_by_weeks(holidays: [DayNumber], from: DayNumber, to: DayNumber) {

@@ -112,6 +112,11 @@ pub fn Book.pair(edit self, pairing: Pairing) {
     @authorization_of.get(pairing.clearing) == pairing.authorization
   }
 
+  claim every other: Position {
+    other == pairing.clearing or @authorization_of.get(other) == (old @authorization_of).get(other)
+  }
+
+  claim identical(@records, old @records)
   claim if fails { identical(self, old self) }
 
   authorization = @records.get(pairing.authorization) else fail Refusal.not_a_pair
