@@ -38,8 +38,30 @@ pub fn import_batch(folder: Path, file: Path, name: Str) -> Screened {
 }
 
 fn new_records(ledger: Ledger, rows: [Row]) -> List<Record> {
+  // Every row ends up in the ledger, nothing else does, and the ledger won't refuse the batch.
+  claim if succeeds {
+    (every row in rows {
+      ledger.book.records.has(row.record) or result.has(row.record)
+    })
+      and every record in result {
+        any row in rows { row.record == record }
+      }
+  }
+
+  claim if succeeds and input.has_distinct_ids(rows) { ledger.can_add_all(result) }
+
   var records = List<Record>()
-  for row in rows {
+  for done, row in rows {
+    invariant every seen in rows[..done] {
+      ledger.book.records.has(seen.record) or records.has(seen.record)
+    }
+
+    invariant every record in records {
+      any seen in rows[..done] { seen.record == record }
+    }
+
+    invariant if input.has_distinct_ids(rows) { ledger.can_add_all(records) }
+
     is_new = ledger.needs(row.record) catch rejection {
       fail BadLine { line: row.line, problem: rejection.message }
     }

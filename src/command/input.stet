@@ -24,14 +24,24 @@ pub data Row { line: Int, record: Record }
 
 const columns: [Str; 7] = ["kind", "id", "network", "card", "reference", "date", "time"]
 
+pub spec fn has_distinct_ids(rows: [Row]) -> Bool {
+  every later in 0..rows.size {
+    every earlier in 0..later { rows[earlier].record.id != rows[later].record.id }
+  }
+}
+
 // A CSV file with a header. Its columns may come in any order, and others are ignored.
 pub fn batch(text: Str) -> List<Row> {
+  claim if succeeds { has_distinct_ids(result) }
+
   read_rows(text) catch csv.ParseError(e) {
     fail BadLine { line: e.line, problem: "{e.kind.message()}" }
   }
 }
 
 fn read_rows(text: Str) -> List<Row> {
+  claim if succeeds { has_distinct_ids(result) }
+
   var reader = csv.named_reader(text, ',')
   reader.rename_columns(name => name.trim().lower_ascii())
   for column in columns {
@@ -42,6 +52,8 @@ fn read_rows(text: Str) -> List<Row> {
 
   var rows = List<Row>(), ids = Set<Text>()
   while reader.next() {
+    invariant has_distinct_ids(rows) and every row in rows { ids.has(row.record.id) }
+
     record = read_record(reader)
     if not ids.add(record.id) { fail bad_row(reader, "an earlier line has the same id") }
     rows.push(Row { line: reader.line, record })

@@ -99,6 +99,23 @@ pub fn Book.is_paired(self, position: Position) -> Bool {
   @authorization_of.has(position) or @clearing_of.has(position)
 }
 
+// Whether each of these pairings is fair, and uses records that no other pairing has.
+pub spec fn Book.can_pair_all(self, pairings: [Pairing]) -> Bool {
+  (every pairing in pairings {
+    pairing.clearing < @records.size
+      and pairing.authorization < @records.size
+      and belong_together(@records[pairing.authorization], @records[pairing.clearing])
+      and not @authorization_of.has(pairing.clearing)
+      and not @clearing_of.has(pairing.authorization)
+  })
+    and every later in 0..pairings.size {
+      every earlier in 0..later {
+        pairings[earlier].clearing != pairings[later].clearing
+          and pairings[earlier].authorization != pairings[later].authorization
+      }
+    }
+}
+
 pub fn Book.pair(edit self, pairing: Pairing) {
   // Only a wrong or repeated pairing is refused.
   claim succeeds

@@ -65,12 +65,32 @@ pub fn Ledger.needs(self, record: Record) -> Bool {
   false
 }
 
+pub spec fn Ledger.accepts(self, entry: Entry) -> Bool {
+  match entry {
+    :calendar(_) => true
+    :batch(batch) => @can_add_all(batch.records)
+    :pairings(pairings) => @book.can_pair_all(pairings)
+  }
+}
+
+// Whether each record has a known network, and an id that no other has.
+pub spec fn Ledger.can_add_all(self, records: [Record]) -> Bool {
+  (every record in records {
+    @networks.has(record.transaction.network)
+      and every other in @book.records { other.id != record.id }
+  })
+    and every later in 0..records.size {
+      every earlier in 0..later { records[earlier].id != records[later].id }
+    }
+}
+
 // A failure may leave part of the entry applied, so the ledger mustn't be used after one.
 pub fn Ledger.apply(edit self, take entry: Entry) {
+  claim succeeds == (old self).accepts(old entry)
+
   // A calendar sets its own network's terms, and changes nothing else.
   claim if old entry is :calendar(load) {
-    succeeds
-      and has_loaded(@networks, old @networks, load)
+    has_loaded(@networks, old @networks, load)
       and identical(self, Ledger { ..old self, networks: @networks })
   }
 
@@ -143,9 +163,14 @@ fn Ledger.load_calendar(edit self, load: CalendarLoad) {
 }
 
 fn Ledger.add_batch(edit self, take batch: Batch) {
+  claim succeeds == (old self).can_add_all(old batch.records)
+
   Batch { name, records } = take batch
   start = @book.records.size
-  for record in take records {
+  for done, record in take records {
+    invariant @book.records == old @book.records + (old batch.records)[..done]
+    invariant (old self).can_add_all((old batch.records)[..done])
+
     if not @networks.has(record.transaction.network) { fail Rejection.unknown_network }
     @book.add(record)
   }
@@ -154,10 +179,25 @@ fn Ledger.add_batch(edit self, take batch: Batch) {
 }
 
 fn Ledger.add_pairings(edit self, pairings: [Pairing]) {
+  claim succeeds == (old @book).can_pair_all(pairings)
   claim if succeeds { has_paired(@book, old @book, pairings) }
 
   for done, pairing in pairings {
     invariant has_paired(@book, old @book, pairings[..done])
+    invariant (old @book).can_pair_all(pairings[..done])
+    invariant every clearing, authorization in old @book.authorization_of {
+      @book.authorization_of.get(clearing) == authorization
+    }
+
+    prove if (old @book.clearing_of).has(pairing.authorization) {
+      @book.clearing_of.has(pairing.authorization)
+    }
+
+    prove if @book.clearing_of.get(pairing.authorization) is some(clearing) {
+      @book.authorization_of.get(clearing) == pairing.authorization
+        and ((old @book.clearing_of).has(pairing.authorization)
+          or any made in pairings[..done] { made.authorization == pairing.authorization })
+    }
 
     @book.pair(pairing)
   }
