@@ -13,6 +13,11 @@ import ./storage/journal
 claim before io.with_stdout(_) { journal.commit returned _ }
 claim never uses wal.write except [journal.commit]
 
+// No command makes an entry that the ledger refuses, which would be a panic.
+claim before journal.commit(ledger, change) {
+  if change is some(entry) { ledger.accepts(entry) }
+}
+
 // Pairs card authorizations with their clearings, and says which qualify for the better fee rate.
 type Command =
   // load a network's holidays

@@ -1,29 +1,155 @@
 // Chooses an authorization for each clearing. This only proposes: `Book.pair` has the last word.
 pub module
 
+part proofs/pairing
+
 import ./book { Book, Pairing, Position }
-import ./record { Transaction }
+import ./record { Kind, Record, Transaction }
+
+// Whether two records are of one transaction, and `first` comes first. Of records with the same
+// time, clearings come last, and otherwise the first imported is first.
+spec fn precedes(records: [Record], first: Int, second: Int) -> Bool {
+  a = records.get(first) else return false
+  b = records.get(second) else return false
+  if a.transaction != b.transaction { return false }
+  if a.at != b.at { return a.at < b.at }
+  if (a.kind is :clearing) != (b.kind is :clearing) { return b.kind is :clearing }
+  first < second
+}
+
+spec fn is_up_to(records: [Record], position: Int, last: Int) -> Bool {
+  position == last or precedes(records, position, last)
+}
+
+// Whether a reversal has followed this authorization, by the time of the record `last`.
+spec fn is_reversed_by(records: [Record], authorization: Int, last: Int) -> Bool {
+  any position, record in records {
+    record.kind is :reversal
+      and precedes(records, authorization, position)
+      and is_up_to(records, position, last)
+  }
+}
+
+// Whether another authorization has followed such a reversal.
+spec fn is_replaced_by(records: [Record], authorization: Int, last: Int) -> Bool {
+  any position, record in records {
+    record.kind is :authorization
+      and is_reversed_by(records, authorization, position)
+      and is_up_to(records, position, last)
+  }
+}
+
+// Whether both are unpaired, and the authorization comes first and hasn't been replaced.
+spec fn may_take(book: Book, clearing: Position, authorization: Position) -> Bool {
+  precedes(book.records, authorization, clearing)
+    and is_unpaired(book, clearing, :clearing)
+    and is_unpaired(book, authorization, :authorization)
+    and not is_replaced_by(book.records, authorization, clearing)
+}
+
+spec fn is_unpaired(book: Book, position: Position, kind: Kind) -> Bool {
+  book.records.get(position) is some(record)
+    and record.kind == kind
+    and not book.authorization_of.has(position)
+    and not book.clearing_of.has(position)
+}
+
+// Whether the clearing gets this authorization or an earlier one, or else an older clearing gets
+// it.
+spec fn is_served(
+  records: [Record],
+  pairings: [Pairing],
+  clearing: Position,
+  authorization: Position,
+) -> Bool {
+  any pairing in pairings {
+    (pairing.clearing == clearing and is_up_to(records, pairing.authorization, authorization))
+      or (pairing.authorization == authorization and precedes(records, pairing.clearing, clearing))
+  }
+}
 
 // Returns the pairings that can be made now, in the order that their clearings were imported.
 pub fn propose(book: Book) -> List<Pairing> {
+  // The book accepts them all.
+  claim book.can_pair_all(result)
+
+  // No clearing is left waiting beside an authorization that it could have taken.
+  claim every clearing: Position, authorization: Position {
+    if may_take(book, clearing, authorization) {
+      any pairing in result {
+        pairing.clearing == clearing or pairing.authorization == authorization
+      }
+    }
+  }
+
+  // Each clearing, oldest first, takes the earliest authorization that it may.
+  claim every pairing in result { may_take(book, pairing.clearing, pairing.authorization) }
+  claim every clearing: Position, authorization: Position {
+    if may_take(book, clearing, authorization) {
+      is_served(book.records, result, clearing, authorization)
+    }
+  }
+
+  var pairings = List<Pairing>()
+  waiting = waiting_histories(book)
+  for transaction, history in waiting {
+    invariant are_distinct(pairings)
+    invariant every pairing in pairings {
+      may_take(book, pairing.clearing, pairing.authorization)
+        and not _rest.has(book.records[pairing.clearing].transaction)
+    }
+
+    invariant every clearing: Position, authorization: Position {
+      if may_take(book, clearing, authorization)
+          and not _rest.has(book.records[clearing].transaction) {
+        is_served(book.records, pairings, clearing, authorization)
+      }
+    }
+
+    ordered = in_time_order(book, history)
+    prove is_history(book.records, ordered, transaction)
+    pairings.append(pair_within(book, ordered, proof_only(transaction)))
+  }
+
+  pairings.sort_by_int(pairing => pairing.clearing)
+  pairings
+}
+
+// The records of each transaction that has an unpaired clearing.
+fn waiting_histories(book: Book) -> Map<Transaction, List<Position>> {
+  claim every position, record in book.records {
+    if is_unpaired(book, position, :clearing) { result.has(record.transaction) }
+  }
+
+  claim every transaction, history in result {
+    lists(book.records, history, transaction, book.records.size)
+  }
+
   var waiting = Map<Transaction, List<Position>>()
   for position, record in book.records {
+    invariant every _, history in waiting { history.is_empty() }
+    invariant every seen in 0..position {
+      if is_unpaired(book, seen, :clearing) { waiting.has(book.records[seen].transaction) }
+    }
+
     if record.kind is :clearing and not book.is_paired(position) {
       waiting[record.transaction] = []
     }
   }
 
   for position, record in book.records {
+    invariant every seen in 0..book.records.size {
+      if is_unpaired(book, seen, :clearing) { waiting.has(book.records[seen].transaction) }
+    }
+
+    invariant every transaction, history in waiting {
+      lists(book.records, history, transaction, position)
+    }
+
     if edit waiting.get(record.transaction) is some(history) { history.push(position) }
   }
 
-  var pairings = List<Pairing>()
-  for _, history in waiting {
-    pairings.append(pair_within(book, in_time_order(book, history)))
-  }
-
-  pairings.sort_by_int(pairing => pairing.clearing)
-  pairings
+  waiting
 }
 
 // Every record of this transaction, in the order that pairing takes them.
@@ -36,8 +162,13 @@ pub fn history_of(book: Book, transaction: Transaction) -> List<Position> {
   in_time_order(book, positions)
 }
 
-// Of records with the same time, clearings come last, and otherwise the first imported is first.
 fn in_time_order(book: Book, positions: [Position]) -> List<Position> {
+  claim every transaction: Transaction {
+    if lists(book.records, positions, transaction, book.records.size) {
+      is_history(book.records, result, transaction)
+    }
+  }
+
   positions.sorted_by(position => {
     record = book.records[position]
     (record.at, record.kind is :clearing, position)
@@ -46,9 +177,47 @@ fn in_time_order(book: Book, positions: [Position]) -> List<Position> {
 
 // Each clearing takes the earliest open authorization, so that authorizing again can't restart the
 // clock without a reversal.
-fn pair_within(book: Book, history: [Position]) -> List<Pairing> {
+fn pair_within(
+  book: Book,
+  history: [Position],
+  transaction: ProofOnly<Transaction>,
+) -> List<Pairing> {
+  proved require is_history(book.records, history, transaction)
+  claim are_distinct(result)
+  claim every pairing in result {
+    may_take(book, pairing.clearing, pairing.authorization)
+      and book.records[pairing.clearing].transaction == transaction
+  }
+
+  claim every clearing: Position, authorization: Position {
+    if may_take(book, clearing, authorization)
+        and book.records[clearing].transaction == transaction {
+      is_served(book.records, result, clearing, authorization)
+    }
+  }
+
   var pairings = List<Pairing>(), open = Deque<Position>(), is_reversed = false
-  for position in history {
+  spec var last = -1
+  for done, position in history {
+    invariant last == if done == 0 { -1 } else { history[done - 1] }
+    invariant are_open(book, open.items(), last)
+    invariant every waiting in open.items() {
+      is_reversed_by(book.records, waiting, last) == is_reversed
+    }
+
+    invariant accounts_for_all(book, open.items(), pairings, last)
+    invariant are_distinct(pairings)
+    invariant every pairing in pairings {
+      may_take(book, pairing.clearing, pairing.authorization)
+        and is_up_to(book.records, pairing.clearing, last)
+        and not open.items().has(pairing.authorization)
+    }
+
+    invariant serves_all(book, pairings, last)
+
+    proof is_next_in_history(book.records, history, transaction, done)
+    proof one_more_record(book.records, last, position)
+    spec last = position
     match book.records[position].kind {
       :reversal => is_reversed = true
       :authorization => {
