@@ -2,6 +2,8 @@
 // gives out is a fingerprint, which is enough to match records, so the ledger never holds a number.
 pub module
 
+part hiding
+
 import bytes { Bytes }
 import sha256
 
@@ -29,94 +31,45 @@ internal fn fingerprint(number: CardNumber) -> Fingerprint { fingerprint_of(reve
 
 fn fingerprint_of(digits: [u8]) -> Fingerprint { Fingerprint { digest: sha256.sha256(digits) } }
 
-// Stars out each number that has a card in it. A number runs from one letter to the next, so any
-// mark may group its digits.
-pub fn hide_cards(edit text: [u8], cards: Set<Fingerprint>) {
-  if text.count(byte => byte.is_digit()) < min_digits { return }
-
-  is_any_known = has_known_card(text, cards)
-  var start = 0
-  while start < text.size {
-    end = start + (text[start..].find_where(byte => byte.is_letter()) else text.size - start)
-    number = text[start..end]
-    if has_whole_card(number) or (is_any_known and has_known_card(number, cards)) {
-      star_digits(edit text[start..end])
-    }
-
-    start = end + 1
-  }
-
-  // What's left of a known card has letters among its digits.
-  if is_any_known and has_known_card(text, cards) { star_digits(edit text) }
+// 12 to 19 digits that pass the Luhn check.
+spec fn is_valid(digits: [u8]) -> Bool {
+  12 <= digits.size <= 19
+    and (every digit in digits { '0' <= digit <= '9' })
+    and luhn_sum(digits, digits.size) % 10 == 0
 }
 
-// Stars out each number that's long enough to be a card's. Here only the start of a word ends a
-// number, since a message writes a tab in a file's name as \x09.
-pub fn hide_long_numbers(edit text: [u8]) {
-  var start = 0
-  for end in 1..=text.size {
-    if end < text.size and not (text[end - 1] == ' ' and text[end].is_letter()) { continue }
-    if text[start..end].count(byte => byte.is_digit()) >= min_digits {
-      star_digits(edit text[start..end])
-    }
+// Adds up the last `places` digits. Every second one is doubled, and counts as the sum of its
+// digits.
+spec fn luhn_sum(digits: [u8], places: Int) -> Int {
+  decreases max(places, 0)
 
-    start = end
-  }
-}
-
-fn star_digits(edit text: [u8]) {
-  for edit byte in text {
-    if byte.is_digit() { byte = '*' }
-  }
-}
-
-// Whether some groups of digits in a row make up a card number. Part of a group doesn't count,
-// since nearly every long number has a part that passes the Luhn check.
-fn has_whole_card(number: [u8]) -> Bool {
-  if number.size < min_digits { return false }
-  for start in 0..number.size {
-    if not number[start].is_digit() or (start > 0 and number[start - 1].is_digit()) { continue }
-    var digits = List<u8>()
-    for last in start..number.size {
-      if not number[last].is_digit() { continue }
-      digits.push(number[last])
-      if digits.size > max_digits { break }
-      ends_group = last + 1 == number.size or not number[last + 1].is_digit()
-      if ends_group and is_card_number(digits) { return true }
-    }
-  }
-
-  false
-}
-
-// Whether one of these cards is anywhere among the text's digits.
-fn has_known_card(text: [u8], cards: Set<Fingerprint>) -> Bool {
-  digits = text.filter(byte => byte.is_digit())
-  for end in min_digits..=digits.size {
-    // Hashing is slow, so it's only done where the Luhn check passes.
-    var sum = 0
-    for size in 1..=min(max_digits, end) {
-      sum += luhn_value(digits[end - size], size)
-      if size >= min_digits
-          and sum % 10 == 0
-          and cards.has(fingerprint_of(digits[end - size..end])) {
-        return true
-      }
-    }
-  }
-
-  false
+  if places <= 0 or places > digits.size { return 0 }
+  value = (Int(digits[digits.size - places]) - Int('0')) * if places % 2 == 0 { 2 } else { 1 }
+  luhn_sum(digits, places - 1) + value / 10 + value % 10
 }
 
 fn is_card_number(digits: [u8]) -> Bool {
+  claim result == is_valid(digits)
+
   min_digits <= digits.size <= max_digits
     and digits.all(digit => digit.is_digit())
     and passes_luhn_check(digits)
 }
 
 fn passes_luhn_check(digits: [u8]) -> Bool {
+  claim if every digit in digits { digit.is_digit() } {
+    result == (luhn_sum(digits, digits.size) % 10 == 0)
+  }
+
   var sum = 0
-  for at, digit in digits { sum += luhn_value(digit, digits.size - at) }
+  for at, digit in reverse digits {
+    invariant if every each in digits { each.is_digit() } {
+      sum == luhn_sum(digits, digits.size - at)
+    }
+
+    sum += luhn_value(digit, digits.size - at)
+  }
+
   sum % 10 == 0
 }
 
