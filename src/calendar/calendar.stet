@@ -7,10 +7,12 @@ pub type Calendar { pub readonly holidays: List<DayNumber> = [] }
   // A holiday that was listed twice would be taken off the count twice.
   claim every day in @holidays { @holidays.count(other => other == day) == 1 }
 
-pub type DayKind = settlement | weekend | holiday
-
 // Day 0 is 1 January 1970, which was a Thursday.
 pub spec fn is_weekday(day: Int) -> Bool { (day + 3).floor_mod(7) < 5 }
+
+pub proof fn weekdays_are_monday_to_friday(date: Date) {
+  claim is_weekday(date.day_number()) == (date.weekday() <= 5)
+}
 
 pub spec fn settles(holidays: [DayNumber], day: Int) -> Bool {
   is_weekday(day) and not holidays.any(holiday => holiday == day)
@@ -56,14 +58,6 @@ pub fn Calendar.add_holidays(edit self, dates: [Date]) {
   }
 }
 
-// A holiday that falls on a weekend is just a weekend day.
-pub fn Calendar.kind_of(self, date: Date) -> DayKind {
-  claim (result is :settlement) == settles(@holidays, date.day_number())
-
-  if date.weekday() > 5 { return :weekend }
-  if @holidays.has(date.day_number()) { :holiday } else { :settlement }
-}
-
 // Counts the settlement days after `from`, up to and including `to`. It takes no longer for dates
 // that are centuries apart.
 pub fn Calendar.settlement_days(self, from: Date, to: Date) -> Int {
@@ -76,6 +70,26 @@ pub fn Calendar.settlement_days(self, from: Date, to: Date) -> Int {
   proof count_by_weeks(@holidays, first, last)
   closed = @holidays.count(day => first < day <= last and (day + 3).floor_mod(7) < 5)
   weekdays_through(last) - weekdays_through(first) - closed
+}
+
+// The holidays that `settlement_days` leaves out, earliest first.
+pub fn Calendar.skipped_holidays(self, from: Date, to: Date) -> List<DayNumber> {
+  claim every day: DayNumber {
+    result.has(day)
+      == (from.day_number() < day <= to.day_number() and is_weekday(day) and @holidays.has(day))
+  }
+
+  // With the settlement days, they make up all the weekdays.
+  claim result.size + days_counted(@holidays, from.day_number(), to.day_number())
+    == days_counted([], from.day_number(), to.day_number())
+
+  first = from.day_number()
+  last = to.day_number()
+  if last <= first { return [] }
+
+  proof count_by_weeks(@holidays, first, last)
+  proof count_by_weeks([], first, last)
+  @holidays.filter(day => first < day <= last and (day + 3).floor_mod(7) < 5).sorted()
 }
 
 // A running count of weekdays, of which only differences mean anything.

@@ -42,9 +42,7 @@ fn day_count(ledger: Ledger, verdict: Verdict) -> List<Text> {
   from = ledger.book.records[verdict.pairing.authorization].date()
   to = clearing.date()
   calendar = ledger.terms_for(clearing).calendar
-  holidays = calendar.holidays.sorted()
-    .map(day => Date.from_day_number(day))
-    .filter(date => from < date <= to and calendar.kind_of(date) is :holiday)
+  holidays = calendar.skipped_holidays(from, to).map(day => Date.from_day_number(day))
   weekend_days = time.days_between(from, to) - verdict.settlement_days - holidays.size
   var pieces: List<Text> = [
     "Not counted: {weekend_days.with_noun("weekend day", "weekend days")} and ",

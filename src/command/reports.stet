@@ -67,6 +67,16 @@ pub fn verdicts(ledger: Ledger) -> Text {
 }
 
 fn verdict_row(ledger: Ledger, position: Position) -> VerdictRow {
+  // A row says what the ledger decided.
+  claim if ledger.verdict_on(position) is some(decided) {
+    result.verdict == (if decided.is_downgraded() { "downgraded" } else { "qualified" })
+      and result.settlement_days == decided.settlement_days
+      and result.window == decided.window
+      and result.authorization == ledger.book.records[decided.pairing.authorization].id[..]
+  } else {
+    result.verdict == "unpaired" and result.authorization is none
+  }
+
   clearing = ledger.book.records[position]
   row = VerdictRow {
     clearing: clearing.id,

@@ -26,4 +26,10 @@ pub data Record { kind: Kind, id: Text, transaction: Transaction, at: Moment }
 
 pub Record is Bytes
 
-pub fn Record.date(self) -> Date { time.date(@at) }
+pub fn Record.date(self) -> Date {
+  // The date changes at midnight. A batch can only give the years 0 to 9999.
+  spec day = @at.seconds().floor_div(24 * 60 * 60)
+  claim if -719_528 <= day <= 2_932_896 { result.day_number() == day }
+
+  time.date(@at)
+}
