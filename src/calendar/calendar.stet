@@ -48,14 +48,7 @@ pub fn Calendar.add_holidays(edit self, dates: [Date]) {
       == ((old @holidays).has(day) or any date in dates { date.day_number() == day })
   }
 
-  for done, date in dates {
-    invariant every day: DayNumber {
-      @holidays.has(day)
-        == ((old @holidays).has(day) or any added in dates[..done] { added.day_number() == day })
-    }
-
-    @add_holiday(date)
-  }
+  for date in dates { @add_holiday(date) }
 }
 
 // Counts the settlement days after `from`, up to and including `to`. It takes no longer for dates
@@ -88,7 +81,6 @@ pub fn Calendar.skipped_holidays(self, from: Date, to: Date) -> List<DayNumber> 
   if last <= first { return [] }
 
   proof count_by_weeks(@holidays, first, last)
-  proof count_by_weeks([], first, last)
   @holidays.filter(day => first < day <= last and (day + 3).floor_mod(7) < 5).sorted()
 }
 

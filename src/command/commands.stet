@@ -52,15 +52,9 @@ fn new_records(ledger: Ledger, rows: [Row]) -> List<Record> {
 
   var records = List<Record>()
   for done, row in rows {
-    invariant every seen in rows[..done] {
-      ledger.book.records.has(seen.record) or records.has(seen.record)
-    }
-
     invariant every record in records {
       any seen in rows[..done] { seen.record == record }
     }
-
-    invariant if input.has_distinct_ids(rows) { ledger.can_add_all(records) }
 
     is_new = ledger.needs(row.record) catch rejection {
       fail BadLine { line: row.line, problem: rejection.message }

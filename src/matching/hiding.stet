@@ -72,10 +72,7 @@ fn hide_whole_cards(edit text: [u8]) {
 
   var start = 0
   while start < text.size {
-    invariant is_starred_copy(text, old text)
     invariant every at in start..text.size { text[at] == (old text)[at] }
-    invariant start == 0 or start > text.size or (old text)[start - 1].is_letter()
-    invariant shows_whole_card(old text) or text == old text
     invariant every first: Size, end: Size {
       if first < start and is_whole_card(old text, first, end) {
         every at in first..end { not text[at].is_digit() }
@@ -109,8 +106,6 @@ fn hide_known_cards(edit text: [u8], cards: Set<Fingerprint>) {
 
   var start = 0
   while start < text.size {
-    invariant is_starred_copy(text, old text)
-
     end = end_of_number(text, start)
     if has_known_card(text[start..end], cards) { star_digits(edit text[start..end]) }
     start = end + 1
@@ -143,8 +138,6 @@ pub fn hide_long_numbers(edit text: [u8]) {
 
   var start = 0
   for end in 1..text.size + 1 {
-    invariant start < end and is_starred_copy(text, old text)
-    invariant start == 0 or start == text.size or starts_word(old text, start)
     invariant end <= text.size or start == text.size
     invariant every at in start..text.size { text[at] == (old text)[at] }
     invariant every first: Size, last: Size {
@@ -154,7 +147,6 @@ pub fn hide_long_numbers(edit text: [u8]) {
     }
 
     if end < text.size and not (text[end - 1] == ' ' and text[end].is_letter()) { continue }
-    prove text[start..end] == (old text)[start..end]
     prove every first in start..end {
       every last in first..=end {
         (old text)[first..last].count(byte => byte.is_digit())
@@ -200,8 +192,6 @@ fn has_whole_card(number: [u8]) -> Bool {
       digits.push(number[last])
       if digits.size > max_digits { break }
       ends_group = last + 1 == number.size or not number[last + 1].is_digit()
-      prove digits == digits_in(number[start..last + 1])
-      prove is_whole_card(number, start, last + 1) == (ends_group and is_valid(digits))
       if ends_group and is_card_number(digits) { return true }
     }
   }

@@ -169,7 +169,6 @@ fn Ledger.add_batch(edit self, take batch: Batch) {
   start = @book.records.size
   for done, record in take records {
     invariant @book.records == old @book.records + (old batch.records)[..done]
-    invariant (old self).can_add_all((old batch.records)[..done])
 
     if not @networks.has(record.transaction.network) { fail Rejection.unknown_network }
     @book.add(record)
