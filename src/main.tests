@@ -1,9 +1,12 @@
 // These tests run the real main on a simulated machine.
+import bytes
 import server/scenarios {
   CommandResult, check_all_or_nothing, check_concurrent, power_loss, read_file_bytes, run_command,
   write_file,
 }
 import shlex
+import ./matching/book { Pairing }
+import ./storage/ledger { Entry }
 
 const header = "kind,id,network,card,reference,date,time\n"
 
@@ -183,15 +186,27 @@ fn shows_digits_of(result: CommandResult, groups: [Str]) -> Bool {
   groups.any(group => (result.stdout + result.stderr).contains(group.last_bytes(3)))
 }
 
-test "a card is known from a record of any kind" with scenarios {
+// With other digits around it, a card can only be found by its fingerprint.
+test "a card is known to every command, from a record of any kind" with scenarios {
   kind = each("authorization", "reversal", "clearing")
+  typed = "774111111111111111777"
   with_ledger(() => {
     write_file(
-      "odd",
-      header + "{kind},x,visa,4111111111111111,774111111111111111777,2027-01-20,18:00",
+      typed,
+      header + """
+        {kind},x,visa,4111111111111111,order-1,2027-01-20,18:00
+        clearing,c1,visa,5555555555554444,{typed},2027-01-20,18:00
+        """,
     )
-    _ = output_of("import books odd")
-    expect output_of("explain books x").contains("History of ********************* on visa")
+    _ = output_of("import books {typed}")
+    for command in [
+      "explain books c1",
+      "report books",
+      "status books",
+      "calendar books {typed} holidays --window 2",
+    ] {
+      expect output_of(command).contains("*".repeat(typed.size))
+    }
   })
 }
 
@@ -319,10 +334,28 @@ test "the holidays that are listed are those that would have been counted" with 
   })
 }
 
+test "a verdict is explained by its own network's calendar" with scenarios {
+  with_ledger(() => {
+    write_file("more", "2027-01-19")
+    _ = output_of("calendar books amex more --window 2")
+    for batch in [friday, later] {
+      write_file("amex", batch.replace("visa", "amex"))
+      _ = output_of("import books amex")
+    }
+
+    _ = output_of("pair books")
+    expect output_of("explain books c2").contains("and 1 holiday (2027-01-19).")
+  })
+}
+
 test "the lack of a verdict is explained" with scenarios {
   with_batches(() => {
     for (id, start) in [
       ("c1", "There's no verdict, as clearing c1 is unpaired.\nThe next run of pair will pair it."),
+      (
+        "a1",
+        "There's no verdict, as authorization a1 is unpaired.\nThe next run of pair will pair it.",
+      ),
       (
         "c5",
         "There's no verdict, as clearing c5 is unpaired.\nNo authorization before it is open.",
@@ -397,4 +430,20 @@ test "a journal that's damaged or cut short is refused, and not read in part" wi
     result = run_command("status books")
     expect (result.exit_code, result.stdout[..]) == (3, "")
   })
+}
+
+// A later version of the program might write such an entry.
+test "an intact entry that can't be read or applied is refused, and not skipped" with scenarios {
+  bad_pairings = Entry.pairings([Pairing { clearing: 0, authorization: 0 }])
+  saved = if each(true, false) { bytes.encode(bad_pairings) } else { copy "nonsense".bytes }
+  with_batches(() => {
+    append_to_journal(saved)
+    result = run_command("status books")
+    expect (result.exit_code, result.stdout[..]) == (3, "")
+  })
+}
+
+fn append_to_journal(saved: [u8]) {
+  var log = wal.open_blocking("books", "journal", _ => true)
+  log.append(saved)
 }

@@ -1,3 +1,5 @@
+import codec
+
 fn fingerprint_for(text: Str) -> Fingerprint { fingerprint(parse(text) else panic("not a card")) }
 
 test "the networks' test numbers are card numbers" {
@@ -14,6 +16,12 @@ test "a fingerprint depends on the digits, and not on how they're grouped" {
   plain = fingerprint_for("4111111111111111")
   expect fingerprint_for(each("4111 1111 1111 1111", "4111-1111-1111-1111")) == plain
   expect fingerprint_for("4012888888881881") != plain
+}
+
+// Ledgers on disk hold these, so records would stop matching if the fingerprint ever changed.
+test "a fingerprint is the SHA-256 of all the digits" {
+  expect codec.hex(fingerprint_for("4111111111111111").digest)
+    == "9bbef19476623ca56c17da75fd57734dbf82530686043a6e491c6d71befe8f6e"
 }
 
 fn hidden(text: Str, known: [Str] = []) -> Text {

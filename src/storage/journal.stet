@@ -77,6 +77,10 @@ fn commit(edit ledger: Ledger, take change: Entry?) {
 }
 
 fn replay(edit ledger: Ledger, saved: [u8]) -> Bool {
+  // An entry is never skipped: one that can't be read or applied stops the command.
+  claim result == (bytes.try_decode<Entry>(saved) is some(entry) and (old ledger).accepts(entry))
+  claim if result { Ledger.apply returned _ }
+
   entry = bytes.try_decode<Entry>(saved) else return false
   ledger.apply(entry) catch _ { return false }
   true
