@@ -56,25 +56,44 @@ for a wrong command line, and 3 if a file or the ledger can't be read or written
   message, every number of 12 or more digits is starred out.
 
 Each command reads the whole ledger into memory. For a million records, that takes about half a
-second and 600 MB.
+second and 600 MB. `report` takes about a second, or up to three if ids or references have 12 or
+more digits, since each has to be searched for cards.
 
 ## What's proved, and what's tested
 
 Proved:
-- The count of settlement days equals a count made one day at a time, and adding a holiday never
-  increases it.
-- Every paired clearing gets a verdict, by its own network's calendar and window. It's downgraded
-  exactly when the count exceeds the window and no reversal lies between authorization and
-  presentment.
-- A clearing has at most one authorization, and an authorization at most one clearing. They're of the
-  same transaction, and the authorization isn't the later one. In memory, adding a record or a
-  pairing never changes an earlier one.
+- **Days.** The count of settlement days equals a count made one day at a time, and a record's date
+  changes at midnight. Adding a holiday never increases a count, and nor does loading a calendar
+  without `--replace`. Loading sets just that network's window and holidays. The holidays that
+  `explain` is given to list are exactly those that the count left out.
+- **Verdicts.** Every paired clearing gets one, by its own network's calendar and window. It's
+  downgraded exactly when the count exceeds the window and no reversal lies between authorization
+  and presentment. Its row for `report` has that verdict, count and window.
+- **Pairing.** A clearing has at most one authorization, and an authorization at most one clearing.
+  They're of the same transaction, and the authorization isn't the later one. The pairings that are
+  proposed follow the rule above, and leave no clearing waiting beside an authorization that it
+  could take.
+- **The ledger in memory.** A batch that's accepted is added whole, and a list of pairings adds just
+  those. Nothing changes an earlier record, pairing or batch. A row of a file is skipped only if the
+  ledger has that very record. No command makes an entry that the ledger then refuses.
+- **The journal.** A command writes at most one entry. It prints its result only after the log has
+  taken the entry that it was asked to save, and has reported it synced. An entry's bytes read back
+  as that entry, and replay reports any that it can't read or apply.
+- **Hiding.** Once a piece of output has been screened, none of the cards that it was screened for
+  is among its digits, and every valid card number that was written in whole groups is starred out.
+  A piece with neither keeps all its digits. A screened message has no number of 12 or more digits
+  left. See [NOTES.md](NOTES.md) for the unknown cards that this leaves out.
+
+These are about calls that return, and rely on the claims of Stet's libraries. None is about the
+disk: that a synced entry survives, and that a torn one is dropped, is up to the log.
 
 Only tested:
-- Which authorization a clearing takes, and which holidays and window are in force, against a plain
-  model.
-- That acknowledged batches and pairings survive, whole and once. The tests simulate kills, power
-  cuts, failing disks and overlapping commands, and kill the built program as it works through
-  400,000 records.
-- Reading the files and their dates, wording the reports, and hiding a misplaced card number.
-  The card column itself is sealed, so the compiler lets only src/matching/card.stet open it.
+- That acknowledged batches and pairings survive, whole and once, and that the folder is private.
+  The tests simulate kills, power cuts, failing disks and overlapping commands, and kill the built
+  program as it works through 400,000 records.
+- That each command hands the journal the entry that was worked out for it. Pairings and verdicts
+  are also compared with a plain model, over generated histories.
+- That output is cut into the right pieces and screened for all the ledger's cards, that every
+  message is screened, and that a fingerprint is the card's SHA-256. The card column itself is
+  sealed, so the compiler lets only the module src/matching/card open it.
+- Reading the files and their dates, and wording and laying out the reports.
