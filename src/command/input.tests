@@ -6,6 +6,11 @@ test "a calendar may have comments, blank lines and Windows line endings" {
   expect holidays("2027-01-18\n2027-02-30\n") fails BadLine { line: 2, .. }
 }
 
+test "a comment ends at a CR with no LF after it" {
+  dates = holidays("2027-01-01 # New Year\r2027-01-18 # King Day\r")
+  expect dates.map(date => "{date}") == ["2027-01-01", "2027-01-18"]
+}
+
 const header = "kind,id,network,card,reference,date,time\n"
 const good_row = "clearing,c1,visa,4111111111111111,order-1,2027-01-04,12:00:00\n"
 
