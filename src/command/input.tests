@@ -1,4 +1,4 @@
-import /src/matching/samples { sample }
+import /src/matching/samples { january, sample }
 
 test "a calendar may have comments, blank lines and Windows line endings" {
   dates = holidays("\u{feff}# 2027\r\n2027-01-18 # King Day\r\n\r\n 2027-01-01")
@@ -9,6 +9,35 @@ test "a calendar may have comments, blank lines and Windows line endings" {
 test "a comment ends at a CR with no LF after it" {
   dates = holidays("2027-01-01 # New Year\r2027-01-18 # King Day\r")
   expect dates.map(date => "{date}") == ["2027-01-01", "2027-01-18"]
+}
+
+// Everything that Unicode counts as the end of a line.
+table LineEnding | text: Str {
+  lf             | "\n"
+  cr_lf          | "\r\n"
+  cr             | "\r"
+  vertical_tab   | "\u{b}"
+  form_feed      | "\u{c}"
+  next_line      | "\u{85}"
+  line           | "\u{2028}"
+  paragraph      | "\u{2029}"
+}
+
+type Day = Int where 1 <= it <= 31
+data CalendarLine { day: Day?, has_comment: Bool, ending: LineEnding }
+
+fn CalendarLine.written(self) -> Text {
+  date = @day.map(day => "{january(day)}") else " "
+  comment = if @has_comment { " # not 2027-02-01" } else { "" }
+  "{date}{comment}{@ending.text}"
+}
+
+test "every line's holiday is read, and a mistake has its line's number" (
+  lines: List<CalendarLine>,
+) {
+  text = lines.map(line => line.written()).join("")
+  expect holidays(text) == lines.filter_map(line => line.day.map(day => january(day)))
+  expect holidays(text + "Monday") fails BadLine(bad) and bad.line == lines.size + 1
 }
 
 const header = "kind,id,network,card,reference,date,time\n"
