@@ -10,7 +10,7 @@ pub data BadLine { line: Int, problem: Text }
 // One date on each line. A # starts a comment.
 pub fn holidays(text: Str) -> List<Date> {
   var dates = List<Date>()
-  for index, line in text.trim_prefix("\u{feff}").lines() {
+  for index, line in with_lf_endings(text).lines() {
     written = line.cut('#').0.trim()
     if written.is_empty() { continue }
     dates.push(Date.parse(written)
@@ -18,6 +18,16 @@ pub fn holidays(text: Str) -> List<Date> {
   }
 
   dates
+}
+
+// A line ending that was missed would let a comment swallow the holidays after it.
+fn with_lf_endings(text: Str) -> Text {
+  var plain: Text = text
+  for ending in ["\r\n", "\r", "\u{b}", "\u{c}", "\u{85}", "\u{2028}", "\u{2029}"] {
+    plain = plain.replace(ending, "\n")
+  }
+
+  plain
 }
 
 pub data Row { line: Int, record: Record }
