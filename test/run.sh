@@ -28,6 +28,12 @@ expect_text out 'network visa: window of 2 settlement days, 1 holiday'
 open_to_others=$(ls -ld books books/* | grep -v '^....------' || true)
 [ -z "$open_to_others" ] || { echo "not private: $open_to_others"; exit 1; }
 
+# A card number isn't shown even if it's in the name of a folder that isn't private.
+mkdir dispute-4111111111111111
+if "$PROGRAM" calendar dispute-4111111111111111 visa holidays --window 2 2>&1 | grep 1111; then
+  exit 1
+fi
+
 expect_exit 3 "$PROGRAM" calendar books visa missing --window 2
 expect_text err 'no such file or folder'
 
