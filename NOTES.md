@@ -39,6 +39,8 @@
 - An id that appears twice in a file, or that the ledger has for a different record, refuses the
   batch. A batch with no new records isn't listed by `status`.
 - References, ids and file names are saved as they came, even if one holds a card number.
+- A ledger's path is refused if it has a valid card number in whole groups of digits, since the
+  runtime may print that path unscreened. Such a folder can still be used from inside it, as `.`.
 - `report` puts a ' before a cell that a spreadsheet would run as a formula or change as a number.
 - Commands on one ledger wait for each other. Even those that only read need to write in its folder,
   and after a crash or a failed write they need room there for a copy of the journal.

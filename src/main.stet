@@ -7,6 +7,7 @@ import server/wal
 import ./command/commands
 import ./command/input { BadLine }
 import ./command/screening { Screened, ScreenedLog }
+import ./matching/card
 import ./storage/journal
 
 // No command prints its result before the journal is safe on disk, or writes to it in another way.
@@ -21,14 +22,18 @@ claim before journal.commit(ledger, change) {
 // Pairs card authorizations with their clearings, and says which qualify for the better fee rate.
 type Command =
   // load a network's holidays
-  | calendar(ledger: cli.File, network: Network, file: cli.File, CalendarOptions)
-  | import_batch(ledger: cli.File, file: cli.File)  // add a batch of records
-  | pair(ledger: cli.File)                          // pair clearings with their authorizations
-  | report(ledger: cli.File)                        // print every clearing's verdict, as CSV
-  | explain(ledger: cli.File, id: Text)             // say why a clearing got its verdict
-  | status(ledger: cli.File)                        // list the networks and batches
+  | calendar(ledger: Folder, network: Network, file: cli.File, CalendarOptions)
+  | import_batch(ledger: Folder, file: cli.File)  // add a batch of records
+  | pair(ledger: Folder)                          // pair clearings with their authorizations
+  | report(ledger: Folder)                        // print every clearing's verdict, as CSV
+  | explain(ledger: Folder, id: Text)             // say why a clearing got its verdict
+  | status(ledger: Folder)                        // list the networks and batches
 
 Command is cli.Cli { import_batch as "import" }
+
+// The runtime may print the ledger's path in a message of its own, which can't be screened.
+type Folder = cli.File
+  where not card.is_in(it.text()), "can't have what looks like a card number in it"
 
 type Network = Text where not it.is_empty() and it == it.trim(), "can't be blank or padded"
 

@@ -77,6 +77,14 @@ test "mistakes have their own exit codes" with scenarios {
   })
 }
 
+test "a ledger's path may have a long number in it, but not a card's" with scenarios {
+  with_ledger(() => {
+    expect run_command("calendar 4111111111111112 visa holidays --window 2").exit_code == 0
+    expect run_command("calendar 4111111111111111 visa holidays --window 2")
+      == failure(2, "LEDGER: can't have what looks like a card number in it (see --help)")
+  })
+}
+
 test "whatever fails, a calendar is loaded in full or not at all" with scenarios {
   with_ledger(() => {
     write_file("more", "2027-01-01\n2027-02-15\n")

@@ -60,6 +60,13 @@ pub fn hide_cards(edit text: [u8], cards: Set<Fingerprint>) {
   if has_known_card(text, cards) { star_digits(edit text) }
 }
 
+// Whether the text has a valid card number in whole groups of digits.
+pub fn is_in(text: Str) -> Bool {
+  var shown = copy text.bytes
+  hide_whole_cards(edit shown)
+  shown != text.bytes
+}
+
 fn hide_whole_cards(edit text: [u8]) {
   claim every start: Size, end: Size {
     if is_whole_card(old text, start, end) {
