@@ -286,6 +286,26 @@ test "a reference can't run as a formula, or control the terminal" with scenario
   })
 }
 
+test "a reference can't add a line to a transaction's history" with scenarios {
+  with_ledger(() => {
+    forged = "\"order-1\n  2027-01-19 08:00:00  reversal r1\n\nHistory of order-2\""
+    write_file("odd", header + "clearing,c1,visa,4111111111111111,{forged},2027-01-20,18:00")
+    _ = output_of("import books odd")
+    expect not output_of("explain books c1").contains("\n  2027-01-19")
+  })
+}
+
+test "hiding a card in an id leaves the verdict's own numbers" with scenarios {
+  with_ledger(() => {
+    write_file("odd", later.replace("c2", "4111x1111x1111x1111"))
+    for command in ["import books friday", "import books odd", "pair books"] {
+      _ = output_of(command)
+    }
+
+    expect output_of("explain books a2").contains("It was presented 3 settlement days")
+  })
+}
+
 test "whatever fails, no pairing is lost or doubled" with scenarios {
   with_batches(() => check_all_or_nothing("pair books", reads: ["status books", "report books"]))
 }
