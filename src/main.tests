@@ -306,6 +306,65 @@ test "hiding a card in an id leaves the verdict's own numbers" with scenarios {
   })
 }
 
+table Fragment | text: Str {
+  lf           | "\n"
+  cr_lf        | "\r\n"
+  separator    | "\u{2028}"
+  letter       | "x"
+  card         | "4111111111111111"
+  split_card   | "4111x1111x1111x1111"
+  first_half   | "41111111"
+  second_half  | "11111111"
+}
+
+// What the commands print for a ledger that has `value` in every name, id and reference.
+fn wording_with(value: Str, folder: Str) -> Text {
+  var batch: Text = header
+  for (kind, reference, day) in [
+    ("authorization", "late", 15),
+    ("clearing", "late", 29),
+    ("authorization", "excused", 15),
+    ("reversal", "excused", 19),
+    ("clearing", "excused", 29),
+    ("clearing", "unpaired", 29),
+  ] {
+    batch.add("{kind},\"{value}{kind[..1]}{reference}\",\"{value}\",4111111111111111,")
+    batch.add("\"{value}{reference}\",2027-01-{day},09:00\n")
+  }
+
+  write_file(value, batch)
+  _ = run_command("calendar {folder} visa holidays --window 2")
+  var commands: List<List<Text>> = [
+    ["calendar", folder, value, "holidays", "--window", "2"],
+    ["import", folder, value],
+    ["pair", folder],
+    ["calendar", folder, value, "holidays", "--window", "3"],
+    ["status", folder],
+  ]
+
+  for id in ["clate", "cexcused", "rexcused", "cunpaired"] {
+    commands.push(["explain", folder, "{value}{id}"])
+  }
+
+  commands.map(arguments => output_of(shlex.join(arguments))).join("")
+}
+
+test "whatever a value holds, it stays on its line, and changes nothing around it" (
+  fragments: [Fragment?; 3],
+) with scenarios {
+  value = "<{fragments.filter_map(it => it.map(fragment => fragment.text)).join("")}>"
+  with_ledger(() => {
+    plain = wording_with("VALUE", "plain")
+    odd = wording_with(value, "odd")
+    expect odd.lines().size == plain.lines().size
+    expect without_values(odd) == plain.replace("VALUE", "")
+  })
+}
+
+fn without_values(wording: Str) -> Text {
+  wording.split('<').map(part => part.cut('>').1 else part).join("")
+}
+
 test "whatever fails, no pairing is lost or doubled" with scenarios {
   with_batches(() => check_all_or_nothing("pair books", reads: ["status books", "report books"]))
 }
