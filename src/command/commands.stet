@@ -74,7 +74,7 @@ pub fn pair(folder: Path) -> Screened {
     if pairings.is_empty() { none } else { :pairings(pairings) }
   })
 
-  screen(ledger, [reports.pair_line(ledger.book, added)])
+  screen(ledger, reports.pair_lines(ledger.book, added))
 }
 
 pub fn report(folder: Path) -> Screened {

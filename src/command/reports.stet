@@ -5,38 +5,41 @@ import /src/matching/book { Book, Position }
 import /src/matching/record { Kind }
 import /src/matching/verdict { Terms, Verdict }
 import /src/storage/ledger { Ledger }
+import ./screening { Line }
 
-pub fn network_line(network: Str, terms: Terms) -> Text {
+pub fn network_line(network: Str, terms: Terms) -> Line {
   holidays = terms.calendar.holidays.size.with_noun("holiday", "holidays")
-  "network {network}: window of {settlement_days(terms.window)}, {holidays}\n"
+  ["network ", network, ": window of ", settlement_days(terms.window), ", {holidays}"]
 }
 
-pub fn import_line(added: Int, skipped: Int) -> Text {
-  "imported {added.with_noun("new record", "new records")}, and had {skipped} already\n"
+pub fn import_line(added: Int, skipped: Int) -> Line {
+  ["imported {added.with_noun("new record", "new records")}, and had {skipped} already"]
 }
 
-pub fn pair_line(book: Book, added: Int) -> Text {
-  "made {added.with_noun("new pairing", "new pairings")}\n{pairing_totals(book)}"
+pub fn pair_lines(book: Book, added: Int) -> List<Line> {
+  [["made {added.with_noun("new pairing", "new pairings")}"], pairing_totals(book)]
 }
 
-fn pairing_totals(book: Book) -> Text {
+fn pairing_totals(book: Book) -> Line {
   paired = book.authorization_of.size
+  pairings = paired.with_noun("pairing", "pairings")
   clearings = (count_of(book, :clearing) - paired).with_noun("clearing", "clearings")
   authorizations =
     (count_of(book, :authorization) - paired).with_noun("authorization", "authorizations")
-  "{paired.with_noun("pairing", "pairings")} in all, with {clearings} and {authorizations} unpaired\n"
+  ["{pairings} in all, with {clearings} and {authorizations} unpaired"]
 }
 
 fn count_of(book: Book, kind: Kind) -> Int { book.records.count(record => record.kind == kind) }
 
-pub fn status(ledger: Ledger) -> List<Text> {
+pub fn status(ledger: Ledger) -> List<Line> {
   var lines = ledger.networks.map((network, terms) => network_line(network, terms))
   for index, batch in ledger.batches {
     size = (batch.end - batch.start).with_noun("record", "records")
-    lines.push("batch {index + 1}: {size} from {batch.name}\n")
+    lines.push(["batch {index + 1}: ", "{size} from ", batch.name])
   }
 
-  lines + [pairing_totals(ledger.book)]
+  lines.push(pairing_totals(ledger.book))
+  lines
 }
 
 data VerdictRow {

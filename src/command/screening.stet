@@ -8,22 +8,33 @@ import /src/storage/ledger { Ledger }
 // Text that's fit for standard output. Only this module can make one.
 pub type Screened { pub readonly text: Text }
 
-// Joins the pieces, with the card numbers in each one hidden. Two numbers that stand side by side,
-// as a date and a time do, belong in separate pieces, or they could be taken for a card. A value
-// that someone typed must never be split between two.
-pub fn screen(ledger: Ledger, pieces: [Text]) -> Screened {
+// One line of output, in pieces that are screened separately. A value that someone typed is a piece
+// by itself, so that hiding a card in it can't touch the numbers around it. Two numbers that stand
+// side by side, as a date and a time do, are two pieces, or they could be taken for a card.
+pub type Line = List<Text>
+
+// Joins the lines, with the card numbers in each piece hidden.
+pub fn screen(ledger: Ledger, lines: [Line]) -> Screened {
+  // No piece can start a line of its own.
+  claim result.text.bytes.count(byte => byte == '\n') == lines.size
+
   cards = cards_in(ledger)
-  var shown = List<u8>()
-  for piece in pieces {
-    start = shown.size
-    shown.extend(piece)
-    card.hide_cards(edit shown[start..], cards)
+  var text = ""
+  for line in lines {
+    var shown = List<u8>()
+    for piece in line {
+      start = shown.size
+      shown.extend(piece)
+      card.hide_cards(edit shown[start..], cards)
+    }
+
+    add_line(edit text, as_text(shown))
   }
 
-  without_control_chars(shown)
+  Screened { text }
 }
 
-// Like `screen`, for CSV, in which each cell is a piece.
+// Like `screen`, for CSV, in which each cell is a piece. A quoted cell keeps its line breaks.
 pub fn screen_sheet(ledger: Ledger, take sheet: Text) -> Screened {
   cards = cards_in(ledger)
   var shown = sheet.into_bytes(), start = 0, is_quoted = false
@@ -35,21 +46,18 @@ pub fn screen_sheet(ledger: Ledger, take sheet: Text) -> Screened {
     }
   }
 
-  without_control_chars(shown)
+  var text = ""
+  for line in as_text(shown).lines() { add_line(edit text, line) }
+  Screened { text }
 }
 
 fn cards_in(ledger: Ledger) -> Set<Fingerprint> {
   Set.of(ledger.book.records.map(record => record.transaction.card))
 }
 
-fn without_control_chars(take shown: List<u8>) -> Screened {
-  var text = ""
-  for line in as_text(shown).lines() {
-    text.add(printf.replace_control_chars(line))
-    text.push('\n')
-  }
-
-  Screened { text }
+fn add_line(edit text: Text, line: Str) {
+  text.add(printf.replace_control_chars(line))
+  text.push('\n')
 }
 
 fn as_text(take shown: List<u8>) -> Text { shown.into_text() else panic("only ASCII was replaced") }

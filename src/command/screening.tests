@@ -24,6 +24,6 @@ test "a card in a cell is hidden whatever marks are in its row, and the next cel
 }
 
 test "a card isn't made up from two pieces" {
-  expect screen(Ledger.new(), ["55555555", " 55554444"]).text == "55555555 55554444\n"
-  expect screen(Ledger.new(), ["1", " 55555555 55554444"]).text == "1 ******** ********\n"
+  expect screen(Ledger.new(), [["55555555", " 55554444"]]).text == "55555555 55554444\n"
+  expect screen(Ledger.new(), [["1", " 55555555 55554444"]]).text == "1 ******** ********\n"
 }
