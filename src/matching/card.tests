@@ -40,6 +40,12 @@ test "a known card is hidden however it's grouped, and other numbers are left" {
   expect hidden(other, cards) == other
 }
 
+// What follows the x passes the Luhn check by itself, as one such number in ten does.
+test "a known card is hidden in full, even if its end looks like another card" {
+  expect hidden("411111111111111x1 500000000009", ["4111111111111111"])
+    == "***************x* ************"
+}
+
 test "a known card is hidden whatever is around it" (before: Text, after: Text) {
   number = each("500000000009", "4111111111111111", "6205500000000000004")
   expect not hidden("{before}{number}{after}", [number]).contains(number)
