@@ -21,6 +21,13 @@ spec fn shows_whole_card(text: [u8]) -> Bool {
   }
 }
 
+// Whether the digits of `text[start..end]` are one of these cards, whatever lies between them.
+spec fn is_known_card(text: [u8], start: Int, end: Int, cards: Set<Fingerprint>) -> Bool {
+  0 <= start < end <= text.size
+    and is_valid(digits_in(text[start..end]))
+    and cards.has(fingerprint_of(digits_in(text[start..end])))
+}
+
 // Whether one of these cards is among the text's digits, whatever lies between them.
 spec fn shows_known_card(text: [u8], cards: Set<Fingerprint>) -> Bool {
   digits = digits_in(text)
@@ -39,13 +46,15 @@ spec fn is_starred_copy(shown: [u8], text: [u8]) -> Bool {
 // Stars out each number that has a card in it. A number runs from one letter to the next, so any
 // mark may group its digits.
 pub fn hide_cards(edit text: [u8], cards: Set<Fingerprint>) {
-  // No known card is left, and no digit of any other card that's written in whole groups.
-  claim not shows_known_card(text, cards)
+  // No digit of a known card is left, nor of any other card that's written in whole groups.
   claim every start: Size, end: Size {
-    if is_whole_card(old text, start, end) {
+    if is_known_card(old text, start, end, cards) or is_whole_card(old text, start, end) {
       every at in start..end { not text[at].is_digit() }
     }
   }
+
+  // Nor do the digits that are left make up a known card.
+  claim not shows_known_card(text, cards)
 
   // Only digits are changed, and only in a text that has a card.
   claim is_starred_copy(text, old text)
