@@ -50,10 +50,10 @@ for a wrong command line, and 3 if a file or the ledger can't be read or written
   the window (`in_window`) or a reversal lies between the two (`reversed`). Otherwise it's
   downgraded (`late`).
 - **Card numbers** are saved only as SHA-256 fingerprints. That isn't encryption, so keep the
-  ledger's folder private, as it's made. A number in an id, a reference, a name or a window is
-  printed as stars if one of the ledger's cards is among its digits, or if some of its groups of
-  digits make up any valid card number. Anything but a letter may separate the groups. In an error
-  message, every number of 12 or more digits is starred out.
+  ledger's folder private, as it's made. An id, a reference, a name or a window has all its digits
+  printed as stars if one of the ledger's cards is among them. Any other number is starred if some
+  of its groups of digits make up a valid card number. Anything but a letter may separate the
+  groups. In an error message, every number of 12 or more digits is starred out.
 
 Each command reads the whole ledger into memory. For a million records, that takes about half a
 second and 600 MB. `report` takes about a second, or up to three if ids or references have 12 or

@@ -30,11 +30,11 @@ fn hidden(text: Str, known: [Str] = []) -> Text {
   shown.utf8_lossy()
 }
 
-test "a known card is hidden however it's grouped, and other numbers are left" {
+test "a known card is hidden however it's grouped, and other texts are left" {
   cards: [Str; 2] = ["4111111111111111", "6205500000000000004"]
   expect hidden("ref 4111 1111-1111.1111,é", cards) == "ref **** ****-****.****,é"
   expect hidden("x96205500000000000004", cards) == "x********************"
-  expect hidden("7 of 94111/1111,1111\n11119", cards) == "7 of *****/****,****\n*****"
+  expect hidden("7 of 94111/1111,1111\n11119", cards) == "* of *****/****,****\n*****"
   expect hidden("4111x1111x1111x1111", cards) == "****x****x****x****"
   other = each("4012888888881882", "74537604221431003881552", "2027-01-04")
   expect hidden(other, cards) == other

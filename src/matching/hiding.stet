@@ -43,8 +43,8 @@ spec fn is_starred_copy(shown: [u8], text: [u8]) -> Bool {
     and every at, byte in text { shown[at] == byte or (byte.is_digit() and shown[at] == '*') }
 }
 
-// Stars out each number that has a card in it. A number runs from one letter to the next, so any
-// mark may group its digits.
+// Stars out all of a text's digits if a known card is among them, and otherwise each number that
+// has a card in it. A number runs from one letter to the next, so any mark may group its digits.
 pub fn hide_cards(edit text: [u8], cards: Set<Fingerprint>) {
   // No digit of a known card is left, nor of any other card that's written in whole groups.
   claim every start: Size, end: Size {
@@ -60,23 +60,38 @@ pub fn hide_cards(edit text: [u8], cards: Set<Fingerprint>) {
   claim is_starred_copy(text, old text)
   claim shows_whole_card(old text) or shows_known_card(old text, cards) or text == old text
 
+  proof known_cards_show(text, cards)
   if text.count(byte => byte.is_digit()) < min_digits { return }
-  hide_whole_cards(edit text)
-  if not has_known_card(text, cards) { return }
-  hide_known_cards(edit text, cards)
 
-  // What's left of a known card has letters among its digits.
-  if has_known_card(text, cards) { star_digits(edit text) }
+  // Starring one number may bring together the halves of a known card, so that's sought again.
+  if has_known_card(text, cards) or (hide_whole_cards(edit text) and has_known_card(text, cards)) {
+    star_digits(edit text)
+  }
+}
+
+proof fn known_cards_show(text: [u8], cards: Set<Fingerprint>) {
+  claim every start: Size, end: Size {
+    if is_known_card(text, start, end, cards) { shows_known_card(text, cards) }
+  } by {
+    if is_known_card(text, start, end, cards) {
+      prove text == text[..start] + text[start..end] + text[end..]
+      prove digits_in(text)
+        == digits_in(text[..start]) + digits_in(text[start..end]) + digits_in(text[end..])
+      spec first = digits_in(text[..start]).size
+      prove digits_in(text)[first..first + digits_in(text[start..end]).size]
+        == digits_in(text[start..end])
+    }
+  }
 }
 
 // Whether the text has a valid card number in whole groups of digits.
 pub fn is_in(text: Str) -> Bool {
   var shown = copy text.bytes
   hide_whole_cards(edit shown)
-  shown != text.bytes
 }
 
-fn hide_whole_cards(edit text: [u8]) {
+// Returns whether it found any.
+fn hide_whole_cards(edit text: [u8]) -> Bool {
   claim every start: Size, end: Size {
     if is_whole_card(old text, start, end) {
       every at in start..end { not text[at].is_digit() }
@@ -84,9 +99,9 @@ fn hide_whole_cards(edit text: [u8]) {
   }
 
   claim is_starred_copy(text, old text)
-  claim shows_whole_card(old text) or text == old text
+  claim if result { shows_whole_card(old text) } else { text == old text }
 
-  var start = 0
+  var start = 0, has_hidden = false
   while start < text.size {
     invariant every at in start..text.size { text[at] == (old text)[at] }
     invariant every first: Size, end: Size {
@@ -98,9 +113,15 @@ fn hide_whole_cards(edit text: [u8]) {
     end = end_of_number(text, start)
     prove text[start..end] == (old text)[start..end]
     proof cards_in_number(old text, start, end)
-    if has_whole_card(text[start..end]) { star_digits(edit text[start..end]) }
+    if has_whole_card(text[start..end]) {
+      star_digits(edit text[start..end])
+      has_hidden = true
+    }
+
     start = end + 1
   }
+
+  has_hidden
 }
 
 proof fn cards_in_number(text: [u8], start: Int, end: Int) {
@@ -115,17 +136,6 @@ proof fn cards_in_number(text: [u8], start: Int, end: Int) {
   }
 
   claim if shows_whole_card(text[start..end]) { shows_whole_card(text) }
-}
-
-fn hide_known_cards(edit text: [u8], cards: Set<Fingerprint>) {
-  claim is_starred_copy(text, old text)
-
-  var start = 0
-  while start < text.size {
-    end = end_of_number(text, start)
-    if has_known_card(text[start..end], cards) { star_digits(edit text[start..end]) }
-    start = end + 1
-  }
 }
 
 fn end_of_number(text: [u8], start: Size) -> Size {
