@@ -194,6 +194,14 @@ fn shows_digits_of(result: CommandResult, groups: [Str]) -> Bool {
   groups.any(group => (result.stdout + result.stderr).contains(group.last_bytes(3)))
 }
 
+test "nor is one that's typed in full-width digits" with scenarios {
+  with_ledger(() => {
+    write_file("odd", later.replace("order-1", "４１１１１１１１１１１１１１１１"))
+    _ = output_of("import books odd")
+    expect output_of("explain books c1").contains("History of **************** on visa")
+  })
+}
+
 // With other digits around it, a card can only be found by its fingerprint.
 test "a card is known to every command, from a record of any kind" with scenarios {
   kind = each("authorization", "reversal", "clearing")
