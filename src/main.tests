@@ -5,6 +5,7 @@ import server/scenarios {
   write_file,
 }
 import shlex
+import unicode
 import ./matching/book { Pairing }
 import ./storage/ledger { Entry }
 
@@ -199,6 +200,37 @@ test "nor is one that's typed in full-width digits" with scenarios {
     write_file("odd", later.replace("order-1", "４１１１１１１１１１１１１１１１"))
     _ = output_of("import books odd")
     expect output_of("explain books c1").contains("History of **************** on visa")
+  })
+}
+
+// Unicode keeps each script's digits together, from 0 to 9. The first script is ASCII.
+fn in_script(number: Str, script: u8) -> Text {
+  ranges = unicode.category_ranges("Nd") else panic("that's the category of digits")
+  zero = ranges[Int(script) % (ranges.size / 2) * 2]
+  var written = ""
+  for digit in number.bytes {
+    written.push_char(Char.of(u32(zero + Int(digit - '0'))) else panic("not a digit"))
+  }
+
+  written
+}
+
+test "a card is hidden in any script's digits, and another number is left as it was typed" (
+  first: u8,
+  second: u8,
+) with scenarios {
+  typed = in_script("55555555", first) + in_script("55554444", second)
+  other = in_script("55555555", first) + in_script("55554445", second)
+  with_ledger(() => {
+    write_file("odd", header + "clearing,{other},visa,4111111111111111,{typed},2027-01-20,18:00")
+    _ = output_of("import books odd")
+    for command in ["report books", "explain books {other}"] {
+      expect output_of(command).contains("*".repeat(16)) and output_of(command).contains(other)
+    }
+
+    expect run_command("import books {typed}")
+      == failure(3, "\"****************\": no such file or folder")
+    expect run_command("status {typed}").exit_code == 2
   })
 }
 
