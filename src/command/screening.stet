@@ -23,9 +23,7 @@ pub fn screen(ledger: Ledger, lines: [Line]) -> Screened {
   for line in lines {
     var shown = List<u8>()
     for piece in line {
-      start = shown.size
-      shown.extend(piece)
-      card.hide_cards(edit shown[start..], cards)
+      add_piece(edit shown, piece, (edit it) => card.hide_cards(edit it, cards))
     }
 
     add_line(edit text, as_text(shown))
@@ -35,13 +33,13 @@ pub fn screen(ledger: Ledger, lines: [Line]) -> Screened {
 }
 
 // Like `screen`, for CSV, in which each cell is a piece. A quoted cell keeps its line breaks.
-pub fn screen_sheet(ledger: Ledger, take sheet: Text) -> Screened {
+pub fn screen_sheet(ledger: Ledger, sheet: Str) -> Screened {
   cards = cards_in(ledger)
-  var shown = sheet.into_bytes(), start = 0, is_quoted = false
-  for at in 0..shown.size {
-    if shown[at] == '"' { is_quoted = not is_quoted }
-    if at + 1 == shown.size or (not is_quoted and shown[at] is ',' | '\n') {
-      card.hide_cards(edit shown[start..at + 1], cards)
+  var shown = List<u8>(), start = 0, is_quoted = false
+  for at, byte in sheet.bytes {
+    if byte == '"' { is_quoted = not is_quoted }
+    if at + 1 == sheet.size or (not is_quoted and byte is ',' | '\n') {
+      add_piece(edit shown, sheet[start..at + 1], (edit it) => card.hide_cards(edit it, cards))
       start = at + 1
     }
   }
@@ -53,6 +51,21 @@ pub fn screen_sheet(ledger: Ledger, take sheet: Text) -> Screened {
 
 fn cards_in(ledger: Ledger) -> Set<Fingerprint> {
   Set.of(ledger.book.records.map(record => record.transaction.card))
+}
+
+// Adds a piece once `hide` has been through it. Digits of other scripts are searched as ASCII, but
+// stay as they were typed if there's nothing to hide.
+fn add_piece(edit shown: List<u8>, piece: Str, hide: fn(edit [u8])) {
+  if piece.is_ascii() {
+    start = shown.size
+    shown.extend(piece)
+    hide(edit shown[start..])
+  } else {
+    plain = card.with_ascii_digits(piece)
+    var hidden = copy plain.bytes
+    hide(edit hidden)
+    if hidden == plain.bytes { shown.extend(piece) } else { shown.extend(hidden) }
+  }
 }
 
 fn add_line(edit text: Text, line: Str) {
@@ -68,8 +81,8 @@ pub data ScreenedLog {}
 
 pub ScreenedLog is Log {
   fn line(self, line: LogLine) {
-    var shown = "{line}".into_bytes()
-    card.hide_long_numbers(edit shown)
+    var shown = List<u8>()
+    add_piece(edit shown, "{line}", card.hide_long_numbers)
     Log.line(system.unquoted_line(as_text(shown)))
   }
 

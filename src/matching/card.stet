@@ -6,6 +6,7 @@ part hiding
 
 import bytes { Bytes }
 import sha256
+import unicode
 
 pub sealed Hidden
 

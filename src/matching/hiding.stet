@@ -84,9 +84,23 @@ proof fn known_cards_show(text: [u8], cards: Set<Fingerprint>) {
   }
 }
 
+// The functions that hide cards know only ASCII digits, so other scripts' have to go through this.
+pub fn with_ascii_digits(text: Str) -> Text {
+  var plain = ""
+  for char in text.chars {
+    if unicode.digit_value(char) is some(digit) {
+      plain.add_int(digit)
+    } else {
+      plain.push_char(char)
+    }
+  }
+
+  plain
+}
+
 // Whether the text has a valid card number in whole groups of digits.
 pub fn is_in(text: Str) -> Bool {
-  var shown = copy text.bytes
+  var shown = with_ascii_digits(text).into_bytes()
   hide_whole_cards(edit shown)
 }
 
