@@ -1,6 +1,8 @@
 #!/usr/bin/env python3
 # Puts 450,000 records in one transaction, as a terminal's test card with a fixed reference would.
+# No command may slow down, wherever the reversals fall and whatever order the records come in.
 import os
+import random
 import subprocess
 
 PROGRAM = os.environ["PROGRAM"]
@@ -15,18 +17,26 @@ def run(*arguments):
 
 
 def line(kind, order, day):
-    return f"{kind},{kind}-{order},visa,4111111111111111,N/A,2027-01-{day},09:00\n"
+    time = f"09:{order // 60_000:02}:{order // 1000 % 60:02}.{order % 1000:03}"
+    return f"{kind},{kind}-{order},visa,4111111111111111,N/A,2027-01-{day},{time}\n"
 
 
-with open("batch.csv", "w") as file:
-    file.write("kind,id,network,card,reference,date,time\n")
-    for order in range(ORDERS):
-        file.write(line("reversal", order, 14))
-        file.write(line("authorization", order, 15))
-        file.write(line("clearing", order, 22))
+# Every order is authorized on the 15th and presented on the 22nd, which is late.
+def check(books, reversal_day, arrange, verdict):
+    days = sorted([(15, "authorization"), (22, "clearing"), (reversal_day, "reversal")])
+    lines = [line(kind, order, day) for day, kind in days for order in range(ORDERS)]
+    arrange(lines)
+    with open("batch.csv", "w") as file:
+        file.write("kind,id,network,card,reference,date,time\n" + "".join(lines))
+
+    run("calendar", books, "visa", "holidays", "--window", "2")
+    run("import", books, "batch.csv")
+    run("pair", books)
+    assert run("report", books).count(f",{verdict}\n") == ORDERS
+    assert run("explain", books, "clearing-0").count(", from batch 1") == len(lines)
+
 
 open("holidays", "w").close()
-run("calendar", "books", "visa", "holidays", "--window", "2")
-run("import", "books", "batch.csv")
-run("pair", "books")
-assert run("report", "books").count(",downgraded,late\n") == ORDERS
+check("before", 14, lambda lines: None, "downgraded,late")
+check("between", 19, random.Random(1).shuffle, "qualified,reversed")
+check("after", 25, list.reverse, "downgraded,late")
