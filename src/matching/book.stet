@@ -3,6 +3,7 @@
 pub module
 
 import bytes { Bytes }
+import sorted { SortedMap }
 import ./record { Record, Transaction }
 
 pub type Position = Size
@@ -13,10 +14,10 @@ pub Pairing is Bytes
 
 pub type Book {
   pub readonly records: List<Record> = [],
-  positions: Map<Text, Position> = Map(),  // by id
-  reversals: Map<Transaction, List<Position>> = Map(),
-  pub readonly authorization_of: Map<Position, Position> = Map(),  // by clearing
-  pub readonly clearing_of: Map<Position, Position> = Map(),       // by authorization
+  positions: Map<Text, Position> = Map(),                             // by id
+  reversals: Map<Transaction, SortedMap<(Moment, Int), ()>> = Map(),  // by time and position
+  pub readonly authorization_of: Map<Position, Position> = Map(),     // by clearing
+  pub readonly clearing_of: Map<Position, Position> = Map(),          // by authorization
 }
   // No two records have the same id.
   claim every position, record in @records { @positions.get(record.id) == position }
@@ -27,15 +28,16 @@ pub type Book {
   // The index of reversals has them all, and nothing else.
   claim every position, record in @records {
     if record.kind is :reversal {
-      @reversals.get(record.transaction) is some(listed) and listed.has(position)
+      @reversals.get(record.transaction) is some(listed) and listed.has((record.at, position))
     }
   }
 
   claim every transaction, listed in @reversals {
-    every position in listed {
-      position < @records.size
-        and @records[position].kind is :reversal
-        and @records[position].transaction == transaction
+    listed.is_valid() and every entry in listed.entries() {
+      @records.get(entry.key.1) is some(record)
+        and record.kind is :reversal
+        and record.transaction == transaction
+        and record.at == entry.key.0
     }
   }
 
@@ -89,7 +91,8 @@ pub fn Book.add(edit self, take record: Record) {
   if @positions.has(record.id) { fail Refusal.id_taken }
   @positions[record.id] = @records.size
   if record.kind is :reversal {
-    @reversals.get_or_insert(record.transaction, []).push(@records.size)
+    edit listed = @reversals.get_or_insert(record.transaction, SortedMap.new())
+    _ = listed.put((record.at, @records.size), ())
   }
 
   @records.push(record)
@@ -166,6 +169,7 @@ pub spec fn is_reversal_between(records: [Record], pairing: Pairing, position: I
     and reversal.at <= clearing.at
 }
 
+// Returns the earliest, if there are several.
 pub fn Book.reversal_between(self, pairing: Pairing) -> Position? {
   claim if result is some(position) { is_reversal_between(@records, pairing, position) }
   claim if result is none {
@@ -174,12 +178,8 @@ pub fn Book.reversal_between(self, pairing: Pairing) -> Position? {
 
   authorized = @records[pairing.authorization].at
   clearing = @records[pairing.clearing]
-  for position in try @reversals.get(clearing.transaction) {
-    reversed = @records[position].at
-    if (reversed, position) > (authorized, pairing.authorization) and reversed <= clearing.at {
-      return position
-    }
-  }
-
-  none
+  listed = try @reversals.get(clearing.transaction)
+  var later = listed.iter().greater_than((authorized, pairing.authorization))
+  (reversed, position) = (try later.next()).key
+  if reversed <= clearing.at { position } else { none }
 }
