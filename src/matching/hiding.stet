@@ -75,11 +75,6 @@ proof fn known_cards_show(text: [u8], cards: Set<Fingerprint>) {
   } by {
     if is_known_card(text, start, end, cards) {
       prove text == text[..start] + text[start..end] + text[end..]
-      prove digits_in(text)
-        == digits_in(text[..start]) + digits_in(text[start..end]) + digits_in(text[end..])
-      spec first = digits_in(text[..start]).size
-      prove digits_in(text)[first..first + digits_in(text[start..end]).size]
-        == digits_in(text[start..end])
     }
   }
 }
