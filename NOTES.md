@@ -6,15 +6,33 @@
   "exactly when" it's late and no reversal lies between. The program follows the exact rule, so a
   clearing of a reversed authorization qualifies however late it is. Such a verdict has its own
   reason, `reversed`, so that the team can find them all.
+- **Should the order of import decide a verdict?** Take an authorization on 4 January, a reversal
+  and a re-authorization on the 5th, and a clearing on the 29th. That's downgraded. But it pairs with
+  the first authorization and qualifies as `reversed` if `pair` ran before the middle two arrived,
+  or if they share a time and the re-authorization was imported first, as from a file sorted by
+  kind. Reversals could instead always come first in a tie, but one that cancels an authorization in
+  the same second would then be missed.
+- **Should an authorization that's never cleared expire?** It doesn't, and a clearing takes the
+  earliest. So if a monthly charge keeps its reference, one missed clearing makes each later one
+  pair with the month before, and be downgraded. Taking the latest would cure that, but would let a
+  merchant restart the clock without a reversal.
 - **Should a verdict ever be frozen?** Pairings are final, but a verdict is worked out from what the
   ledger holds now. A holiday, a window or a reversal that's loaded later changes it.
 - **How should a wrong record be corrected?** The spec has no way, so a record that's been imported
   can't be changed or removed.
+- **How can a batch be known to be complete?** It has no count or trailer, and its last line needn't
+  end. So a file that's still being written may be accepted with its last cell cut short, as
+  `order-1` for `order-123`. That record then stays, and the whole file is refused for reusing its
+  id. Requiring a final line break would stop this, but would refuse some valid CSV.
+- **Is the journal a "log" that mustn't hold a card number?** The card column is saved only as a
+  fingerprint, but references, ids and names are saved as they came, even if one holds a card.
 - **How much of a long id or reference may be hidden?** A card that no record has can only be told
   by its form, so about one in ten ordinary numbers of 12 to 19 digits is printed as stars too, and
   more if they have several groups. `explain` still takes such an id. A card that no record has is
   *not* hidden if other digits touch it, or if letters split it, since nearly every long number
   (such as a 23-digit acquirer reference) and every UUID has some part that passes the Luhn check.
+  Nor is a known card hidden if other digits are mixed into it, or if words split it in an error
+  message.
 
 ## Rules that must always hold
 1. Adding a holiday never increases the number of settlement days between two dates.
@@ -32,15 +50,18 @@
   come after the others.
 - A pairing stays even if a better authorization is imported later.
 - A reversal at the very time of presentment lies between authorization and presentment.
-- Amounts play no part in pairing. A batch's other columns are ignored, and aren't saved.
+- Amounts play no part in pairing. A batch's other columns are ignored, and aren't saved. But all of
+  the file must be UTF-8, and no two columns may have the same name.
+- Times count to the millisecond, and finer digits are dropped.
 - A card must have 12 to 19 digits and a correct Luhn check digit, which also catches swapped
   columns. Spaces and dashes in it are ignored.
 - Networks, references and ids are compared exactly, apart from the spaces around them.
 - An id that appears twice in a file, or that the ledger has for a different record, refuses the
   batch. A batch with no new records isn't listed by `status`.
-- References, ids and file names are saved as they came, even if one holds a card number.
 - A ledger's path is refused if it has a valid card number in whole groups of digits, since the
   runtime may print that path unscreened. Such a folder can still be used from inside it, as `.`.
+- A control character in a value is printed as U+FFFD. So is a line break, except in `report`, which
+  quotes the cell.
 - `report` puts a ' before a cell that a spreadsheet would run as a formula or change as a number.
 - Commands on one ledger wait for each other. Even those that only read need to write in its folder,
   and after a crash or a failed write they need room there for a copy of the journal.

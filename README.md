@@ -49,11 +49,12 @@ for a wrong command line, and 3 if a file or the ledger can't be read or written
   presentment's, without Saturdays, Sundays and holidays. A clearing is qualified if that's within
   the window (`in_window`) or a reversal lies between the two (`reversed`). Otherwise it's
   downgraded (`late`).
-- **Card numbers** are saved only as SHA-256 fingerprints. That isn't encryption, so keep the
-  ledger's folder private, as it's made. An id, a reference, a name or a window has all its digits
-  printed as stars if one of the ledger's cards is among them. Any other number is starred if some
-  of its groups of digits make up a valid card number. Anything but a letter may separate the
-  groups. In an error message, every number of 12 or more digits is starred out.
+- **Card numbers.** The card column is saved only as SHA-256 fingerprints. That isn't encryption,
+  and a card that's typed anywhere else is saved as it came, so keep the ledger's folder private, as
+  it's made. An id, a reference, a name or a window has all its digits printed as stars if one of
+  the ledger's cards is among them. Any other number is starred if some of its groups of digits make
+  up a valid card number. Anything but a letter may separate the groups. In an error message, every
+  number of 12 or more digits is starred out.
 
 Each command reads the whole ledger into memory. For a million records, that takes about half a
 second and 600 MB. `report` takes about a second, or up to three if ids or references have 12 or
@@ -79,10 +80,10 @@ Proved:
 - **The journal.** A command writes at most one entry. It prints its result only after the log has
   taken the entry that it was asked to save, and has reported it synced. An entry's bytes read back
   as that entry, and replay reports any that it can't read or apply.
-- **Hiding.** Once a piece of output has been screened, none of the cards that it was screened for
-  is among its digits, and every valid card number that was written in whole groups is starred out.
-  A piece with neither keeps all its digits. A screened message has no number of 12 or more digits
-  left. See [NOTES.md](NOTES.md) for the unknown cards that this leaves out.
+- **Hiding.** Screening a piece of output stars every digit of the cards that it's screened for, and
+  of any valid card number that's written in whole groups. A piece with neither keeps all its
+  digits. A screened message has no number of 12 or more digits left. See [NOTES.md](NOTES.md) for
+  the cards that this leaves out. Outside `report`, no value can add a line to a command's result.
 
 These are about calls that return, and rely on the claims of Stet's libraries. None is about the
 disk: that a synced entry survives, and that a torn one is dropped, is up to the log.
@@ -91,9 +92,11 @@ Only tested:
 - That acknowledged batches and pairings survive, whole and once, and that the folder is private.
   The tests simulate kills, power cuts, failing disks and overlapping commands, and kill the built
   program as it works through 400,000 records.
-- That each command hands the journal the entry that was worked out for it. Pairings and verdicts
-  are also compared with a plain model, over generated histories.
+- That each command hands the journal the entry that was worked out for it, and that replay rebuilds
+  the same ledger. Pairings and verdicts are also compared with a plain model, over generated
+  histories.
 - That output is cut into the right pieces and screened for all the ledger's cards, that every
-  message is screened, and that a fingerprint is the card's SHA-256. The card column itself is
-  sealed, so the compiler lets only the module src/matching/card open it.
+  message is screened, that digits other than ASCII's are found, and that a fingerprint is the
+  card's SHA-256. Once the card column has been parsed it's sealed, so the compiler lets only the
+  module src/matching/card open it.
 - Reading the files and their dates, and wording and laying out the reports.
