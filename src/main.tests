@@ -277,6 +277,84 @@ test "dates, times and neighboring cells aren't taken for a card" with scenarios
   })
 }
 
+// The long ids and references here all have a number that passes the Luhn check. In the last, it's
+// one of the ledger's cards.
+const long_numbers = """
+  kind,id,network,card,date,time,reference
+  authorization,12345678-0042-000121,visa,4111111111111111,2027-01-12,09:00:00,701100000002
+  clearing,C-2027-01-12-000125,visa,4111111111111111,2027-01-19,18:00:00,701100000002
+  clearing,u1,visa,500000000009,2027-01-20,10:00:00,ref 387012345678906
+  clearing,u2,visa,500000000009,2027-01-20,10:00:00,ref 2027011210300010
+  clearing,u3,visa,500000000009,2027-01-20,10:00:00,ref 2100000000000005
+  clearing,u4,visa,500000000009,2027-01-20,10:00:00,ref 5000000000005
+  clearing,u5,visa,500000000009,2027-01-20,10:00:00,ref 63123456789012345
+  clearing,u6,visa,500000000009,2027-01-20,10:00:00,ref 4222222222222
+  clearing,u7,visa,500000000009,2027-01-20,10:00:00,ref 36227206271667
+  clearing,u8,visa,500000000009,2027-01-20,10:00:00,ref 3782 822463 10005
+  clearing,u9,visa,500000000009,2027-01-20,10:00:00,ref 2223003122003222
+  clearing,u10,visa,500000000009,2027-01-20,10:00:00,ref 12-5555-5555-5555-4444
+  clearing,u11,visa,500000000009,2027-01-20,10:00:00,ref 62123456789012347
+  clearing,u12,visa,500000000009,2027-01-20,10:00:00,ref 6205500000000000004
+  clearing,u13,visa,500000000009,2027-01-20,10:00:00,ref 75000x0000x00097
+
+  """
+
+const one_order = """
+  kind,id,network,card,date,time,reference
+  authorization,a1,visa,4111111111111111,2027-01-04,10:00:00,order-123
+  clearing,c1,visa,4111111111111111,2027-01-05,10:00:00,order-123
+
+  """
+
+test "ordinary ids, references and names are shown, and cards aren't" with scenarios {
+  with_ledger(() => {
+    write_file("day.csv", one_order)
+    write_file("ids-20270112000125.csv", long_numbers)
+    _ = output_of("import books day.csv")
+    expect output_of("import books ids-20270112000125.csv")
+      == "imported 15 new records, and had 0 already\n"
+    totals = "2 pairings in all, with 13 clearings and 0 authorizations unpaired"
+    expect output_of("pair books") == "made 2 new pairings\n{totals}\n"
+    expect output_of("report books") == """
+      clearing,network,reference,presented,authorization,authorized,settlement_days,window,verdict,reason
+      c1,visa,order-123,2027-01-05,a1,2027-01-04,1,2,qualified,in_window
+      "C-2027-01-12-000125","visa","'701100000002","2027-01-19","'12345678-0042-000121","2027-01-12","4","2","downgraded","late"
+      u1,visa,ref 387012345678906,2027-01-20,,,,,unpaired,
+      u2,visa,ref 2027011210300010,2027-01-20,,,,,unpaired,
+      u3,visa,ref 2100000000000005,2027-01-20,,,,,unpaired,
+      u4,visa,ref 5000000000005,2027-01-20,,,,,unpaired,
+      u5,visa,ref 63123456789012345,2027-01-20,,,,,unpaired,
+      u6,visa,ref *************,2027-01-20,,,,,unpaired,
+      u7,visa,ref **************,2027-01-20,,,,,unpaired,
+      u8,visa,ref **** ****** *****,2027-01-20,,,,,unpaired,
+      u9,visa,ref ****************,2027-01-20,,,,,unpaired,
+      u10,visa,ref **-****-****-****-****,2027-01-20,,,,,unpaired,
+      u11,visa,ref *****************,2027-01-20,,,,,unpaired,
+      u12,visa,ref *******************,2027-01-20,,,,,unpaired,
+      u13,visa,ref *****x****x*****,2027-01-20,,,,,unpaired,
+
+      """
+    expect output_of("explain books C-2027-01-12-000125") == """
+      Clearing C-2027-01-12-000125 is downgraded.
+      It was presented 4 settlement days after authorization 12345678-0042-000121.
+      That exceeds the window of 2, and no reversal lies between them.
+      Not counted: 2 weekend days and 1 holiday (2027-01-18).
+
+      History of 701100000002 on visa:
+        2027-01-12 09:00:00  authorization 12345678-0042-000121, from batch 2, paired with C-2027-01-12-000125
+        2027-01-19 18:00:00  clearing C-2027-01-12-000125, from batch 2, paired with 12345678-0042-000121
+
+      """
+    expect output_of("status books") == """
+      network visa: window of 2 settlement days, 1 holiday
+      batch 1: 2 records from day.csv
+      batch 2: 15 records from ids-20270112000125.csv
+      {totals}
+
+      """
+  })
+}
+
 fn with_batches(scene: fn()) {
   with_ledger(() => {
     for batch in ["friday", "later"] { _ = output_of("import books {batch}") }
