@@ -7,6 +7,7 @@ import server/scenarios {
 import shlex
 import unicode
 import ./matching/book { Pairing }
+import ./matching/samples { CardSize, TwoDigits, valid_number }
 import ./storage/ledger { Entry }
 
 const header = "kind,id,network,card,reference,date,time\n"
@@ -255,6 +256,22 @@ test "a card is known to every command, from a record of any kind" with scenario
     ] {
       expect output_of(command).contains("*".repeat(typed.size))
     }
+  })
+}
+
+test "a valid number of any form is kept out of paths and messages, and can be a record's card" (
+  size: CardSize,
+  start: TwoDigits,
+) with scenarios {
+  number = valid_number(size, start)
+  stars = "*".repeat(size)
+  with_ledger(() => {
+    expect run_command("status {number}")
+      == failure(2, "LEDGER: can't have what looks like a card number in it (see --help)")
+    expect run_command("import books {number}") == failure(3, "\"{stars}\": no such file or folder")
+    write_file("odd", header + "clearing,c1,visa,{number},ref {number},2027-01-20,18:00\n")
+    _ = output_of("import books odd")
+    expect output_of("report books").contains(",ref {stars},")
   })
 }
 

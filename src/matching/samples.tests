@@ -26,3 +26,16 @@ pub fn book_of(records: [Record]) -> Book {
   for record in records { book.add(record) }
   book
 }
+
+pub type CardSize = Int where 12 <= it <= 19
+pub type TwoDigits = Int where 0 <= it <= 99
+
+// A number that the card column would take.
+pub fn valid_number(size: CardSize, start: TwoDigits) -> Text {
+  body = start.zero_pad(2) + "7".repeat(size - 3)
+  for digit in 0..=9 {
+    if card.parse("{body}{digit}") is not none { return "{body}{digit}" }
+  }
+
+  panic("one check digit is right")
+}
