@@ -7,6 +7,7 @@ import server/scenarios {
 import shlex
 import unicode
 import ./matching/book { Pairing }
+import ./matching/card
 import ./matching/samples { CardSize, TwoDigits, valid_number }
 import ./storage/ledger { Entry }
 
@@ -272,6 +273,64 @@ test "a valid number of any form is kept out of paths and messages, and can be a
     write_file("odd", header + "clearing,c1,visa,{number},ref {number},2027-01-20,18:00\n")
     _ = output_of("import books odd")
     expect output_of("report books").contains(",ref {stars},")
+  })
+}
+
+// Whether some groups in a row make up a valid number of a form that README.md lists.
+fn has_usual_card(groups: [Text]) -> Bool {
+  for end in 1..=groups.size {
+    for start in 0..end {
+      digits = groups[start..end].join("")
+      if card.parse(digits) is none { continue }
+      is_usual = match digits.size {
+        13 => digits.starts_with("4")
+        14 => digits.starts_with("3")
+        15 => digits.starts_with("34") or digits.starts_with("37")
+        16 | 19 => digits[..2] >= "22"
+        17 | 18 => digits.starts_with("62")
+        else => false
+      }
+
+      if is_usual { return true }
+    }
+  }
+
+  false
+}
+
+test "at every size and start, a valid number is starred just if its form is usual" with scenarios {
+  size = each(12..=19)
+  numbers = List.filled_by(100, start => valid_number(size, start))
+  rows = numbers.map(number => "clearing,c{number},visa,4111111111111111,r,2027-01-20,18:00\n")
+  with_ledger(() => {
+    write_file("odd", header + rows.join(""))
+    _ = output_of("import books odd")
+    report = output_of("report books")
+    for index, number in numbers {
+      shown = if has_usual_card([number]) { "*".repeat(size) } else { number }
+      expect report.lines()[index + 1].starts_with("c{shown},")
+    }
+  })
+}
+
+type GroupSize = Int where 2 <= it <= 19
+
+test "every result shows all of a value's digits, unless some of its groups are a card" (
+  size: CardSize,
+  start: TwoDigits,
+  group_size: GroupSize,
+  before: u16?,
+  after: u16?,
+) with scenarios {
+  groups = [before.map(it => "{it}") else ""]
+    + valid_number(size, start).bytes.chunks(group_size).map(group => group.utf8_lossy())
+    + [after.map(it => "{it}") else ""]
+  value = "<{groups.join("-")}>"
+  starred = "<{groups.map(group => "*".repeat(group.size)).join("-")}>"
+  shown = if has_usual_card(groups) { starred } else { value }
+  with_ledger(() => {
+    expect wording_with(value, "odd") == wording_with("VALUE", "plain").replace("VALUE", shown)
+    expect output_of("report odd") == output_of("report plain").replace("VALUE", shown)
   })
 }
 

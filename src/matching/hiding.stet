@@ -5,19 +5,37 @@ spec fn digits_in(text: [u8]) -> [u8] { text.filter(byte => byte.is_digit()) }
 
 spec fn has_digit_at(text: [u8], at: Int) -> Bool { text.get(at) is some(byte) and byte.is_digit() }
 
-// Whether `text[start..end]` is a valid card number in whole groups of digits, with no letter in
-// it.
-spec fn is_whole_card(text: [u8], start: Int, end: Int) -> Bool {
+// Which valid numbers are taken for cards. One ordinary number in ten is valid too, so a command's
+// result only loses those that have a usual form.
+type Forms = usual | all_valid
+
+table is_usual_form(size: Int, first_two_digits: Int) -> Bool {
+  13       | 40..=49  => true
+  14       | 30..=39  => true
+  15       | 34 or 37 => true
+  16 or 19 | 22..=99  => true
+  17 or 18 | 62       => true
+  _        | _        => false
+}
+
+spec fn is_taken_for_card(digits: [u8], forms: Forms) -> Bool {
+  is_valid(digits)
+    and (forms is :all_valid
+      or is_usual_form(digits.size, 10 * Int(digits[0] - '0') + Int(digits[1] - '0')))
+}
+
+// Whether `text[start..end]` is a card number in whole groups of digits, with no letter in it.
+spec fn is_whole_card(text: [u8], start: Int, end: Int, forms: Forms) -> Bool {
   start < end
     and (has_digit_at(text, start) and not has_digit_at(text, start - 1))
     and (has_digit_at(text, end - 1) and not has_digit_at(text, end))
     and (every at in start..end { not text[at].is_letter() })
-    and is_valid(digits_in(text[start..end]))
+    and is_taken_for_card(digits_in(text[start..end]), forms)
 }
 
-spec fn shows_whole_card(text: [u8]) -> Bool {
+spec fn shows_whole_card(text: [u8], forms: Forms) -> Bool {
   any start in 0..text.size {
-    any end in 0..=text.size { is_whole_card(text, start, end) }
+    any end in 0..=text.size { is_whole_card(text, start, end, forms) }
   }
 }
 
@@ -46,9 +64,10 @@ spec fn is_starred_copy(shown: [u8], text: [u8]) -> Bool {
 // Stars out all of a text's digits if a known card is among them, and otherwise each number that
 // has a card in it. A number runs from one letter to the next, so any mark may group its digits.
 pub fn hide_cards(edit text: [u8], cards: Set<Fingerprint>) {
-  // No digit of a known card is left, nor of any other card that's written in whole groups.
+  // No digit of a known card is left, nor of any card of a usual form that's written in whole
+  // groups.
   claim every start: Size, end: Size {
-    if is_known_card(old text, start, end, cards) or is_whole_card(old text, start, end) {
+    if is_known_card(old text, start, end, cards) or is_whole_card(old text, start, end, :usual) {
       every at in start..end { not text[at].is_digit() }
     }
   }
@@ -58,7 +77,7 @@ pub fn hide_cards(edit text: [u8], cards: Set<Fingerprint>) {
 
   // Only digits are changed, and only in a text that has a card.
   claim is_starred_copy(text, old text)
-  claim shows_whole_card(old text) or shows_known_card(old text, cards) or text == old text
+  claim shows_whole_card(old text, :usual) or shows_known_card(old text, cards) or text == old text
 
   proof known_cards_show(text, cards)
   if text.count(byte => byte.is_digit()) < min_digits { return }
@@ -102,19 +121,19 @@ pub fn is_in(text: Str) -> Bool {
 // Returns whether it found any.
 fn hide_whole_cards(edit text: [u8]) -> Bool {
   claim every start: Size, end: Size {
-    if is_whole_card(old text, start, end) {
+    if is_whole_card(old text, start, end, :all_valid) {
       every at in start..end { not text[at].is_digit() }
     }
   }
 
   claim is_starred_copy(text, old text)
-  claim if result { shows_whole_card(old text) } else { text == old text }
+  claim if result { shows_whole_card(old text, :all_valid) } else { text == old text }
 
   var start = 0, has_hidden = false
   while start < text.size {
     invariant every at in start..text.size { text[at] == (old text)[at] }
     invariant every first: Size, end: Size {
-      if first < start and is_whole_card(old text, first, end) {
+      if first < start and is_whole_card(old text, first, end, :all_valid) {
         every at in first..end { not text[at].is_digit() }
       }
     }
@@ -139,12 +158,12 @@ proof fn cards_in_number(text: [u8], start: Int, end: Int) {
 
   claim every first in start..end {
     every last in first..=end {
-      is_whole_card(text, first, last)
-        == is_whole_card(text[start..end], first - start, last - start)
+      is_whole_card(text, first, last, :all_valid)
+        == is_whole_card(text[start..end], first - start, last - start, :all_valid)
     }
   }
 
-  claim if shows_whole_card(text[start..end]) { shows_whole_card(text) }
+  claim if shows_whole_card(text[start..end], :all_valid) { shows_whole_card(text, :all_valid) }
 }
 
 fn end_of_number(text: [u8], start: Size) -> Size {
@@ -209,19 +228,19 @@ fn star_digits(edit text: [u8]) {
 // since nearly every long number has a part that passes the Luhn check.
 fn has_whole_card(number: [u8]) -> Bool {
   proved require every byte in number { not byte.is_letter() }
-  claim result == shows_whole_card(number)
+  claim result == shows_whole_card(number, :all_valid)
 
   if number.size < min_digits { return false }
   for start in 0..number.size {
     invariant every first in 0..start {
-      every end in 0..=number.size { not is_whole_card(number, first, end) }
+      every end in 0..=number.size { not is_whole_card(number, first, end, :all_valid) }
     }
 
     if not number[start].is_digit() or (start > 0 and number[start - 1].is_digit()) { continue }
     var digits = List<u8>()
     for last in start..number.size {
       invariant digits == digits_in(number[start..last])
-      invariant every end in 0..=last { not is_whole_card(number, start, end) }
+      invariant every end in 0..=last { not is_whole_card(number, start, end, :all_valid) }
 
       if not number[last].is_digit() { continue }
       digits.push(number[last])
