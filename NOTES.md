@@ -26,13 +26,6 @@
   id. Requiring a final line break would stop this, but would refuse some valid CSV.
 - **Is the journal a "log" that mustn't hold a card number?** The card column is saved only as a
   fingerprint, but references, ids and names are saved as they came, even if one holds a card.
-- **How much of a long id or reference may be hidden?** A card that no record has can only be told
-  by its form, so about one in ten ordinary numbers of 12 to 19 digits is printed as stars too, and
-  more if they have several groups. `explain` still takes such an id. A card that no record has is
-  *not* hidden if other digits touch it, or if letters split it, since nearly every long number
-  (such as a 23-digit acquirer reference) and every UUID has some part that passes the Luhn check.
-  Nor is a known card hidden if other digits are mixed into it, or if words split it in an error
-  message.
 
 ## Rules that must always hold
 1. Adding a holiday never increases the number of settlement days between two dates.
@@ -42,7 +35,10 @@
    clearing. The two are always of the same transaction.
 4. After a crash, every batch that was acknowledged is there in full, and no batch is there in part.
 5. No pairing is ever lost or doubled, whatever crashes and whatever is run again.
-6. No report, message or log shows a card number.
+6. No result shows a card that the ledger has, or any other number in which some whole groups of
+   digits, in a row, pass the Luhn check and have one of the usual forms that README.md lists. No
+   error message or log shows a card number of any form.
+7. In a result, an id, a reference or a name that holds neither kind keeps all its digits.
 
 ## Other rules
 - A reversal applies to every earlier authorization of its transaction.
@@ -58,8 +54,9 @@
 - Networks, references and ids are compared exactly, apart from the spaces around them.
 - An id that appears twice in a file, or that the ledger has for a different record, refuses the
   batch. A batch with no new records isn't listed by `status`.
-- A ledger's path is refused if it has a valid card number in whole groups of digits, since the
-  runtime may print that path unscreened. Such a folder can still be used from inside it, as `.`.
+- A ledger's path is refused if it has a valid card number of any form in whole groups of digits,
+  since the runtime may print that path unscreened. Such a folder can still be used from inside it,
+  as `.`.
 - A control character in a value is printed as U+FFFD. So is a line break, except in `report`, which
   quotes the cell.
 - `report` puts a ' before a cell that a spreadsheet would run as a formula or change as a number.

@@ -52,13 +52,29 @@ for a wrong command line, and 3 if a file or the ledger can't be read or written
 - **Card numbers.** The card column is saved only as SHA-256 fingerprints. That isn't encryption,
   and a card that's typed anywhere else is saved as it came, so keep the ledger's folder private, as
   it's made. An id, a reference, a name or a window has all its digits printed as stars if one of
-  the ledger's cards is among them. Any other number is starred if some of its groups of digits make
-  up a valid card number. Anything but a letter may separate the groups. In an error message, every
-  number of 12 or more digits is starred out.
+  the ledger's cards is among them, whatever its form. Any other number is starred only if some of
+  its whole groups of digits, in a row, pass the Luhn check and have one of the usual forms below.
+  Anything but a letter from A to Z may separate the groups. In an error message, every number of 12
+  or more digits is starred out.
 
-Each command reads the whole ledger into memory. For a million records, that takes about half a
-second and 600 MB. `report` takes about a second, or up to three if ids or references have 12 or
-more digits, since each has to be searched for cards.
+| Digits | Begins with |
+|-|-|
+| 13 | 4 |
+| 14 | 3 |
+| 15 | 34 or 37 |
+| 16 or 19 | 22 to 99 |
+| 17 or 18 | 62 |
+
+## Limits
+
+- An ordinary number of these forms is still starred one time in ten, or more often if its groups
+  make up several. `explain` still takes such an id.
+- A card that the ledger doesn't have prints if it has another form, if other digits touch it, or if
+  letters split it. One that it has prints if other digits are mixed into it, or if words split it
+  in an error message.
+- Each command reads the whole ledger into memory. For a million records, that takes about half a
+  second and 600 MB. `report` takes about a second, or up to three if ids or references have 12 or
+  more digits, since each has to be searched for cards.
 
 ## What's proved, and what's tested
 
@@ -81,9 +97,10 @@ Proved:
   taken the entry that it was asked to save, and has reported it synced. An entry's bytes read back
   as that entry, and replay reports any that it can't read or apply.
 - **Hiding.** Screening a piece of output stars every digit of the cards that it's screened for, and
-  of any valid card number that's written in whole groups. A piece with neither keeps all its
-  digits. A screened message has no number of 12 or more digits left. See [NOTES.md](NOTES.md) for
-  the cards that this leaves out. Outside `report`, no value can add a line to a command's result.
+  of any valid card number of a usual form that's written in whole groups. A piece with neither
+  keeps all its digits. A screened message has no number of 12 or more digits left. See
+  [Limits](#limits) for the cards that this leaves out. Outside `report`, no value can add a line to
+  a command's result.
 
 These are about calls that return, and rely on the claims of Stet's libraries. None is about the
 disk: that a synced entry survives, and that a torn one is dropped, is up to the log.
@@ -99,4 +116,6 @@ Only tested:
   message is screened, that digits other than ASCII's are found, and that a fingerprint is the
   card's SHA-256. Once the card column has been parsed it's sealed, so the compiler lets only the
   module src/matching/card open it.
+- That the program's table of usual forms is the one above, which is tried at every length and for
+  every first two digits, and that a ledger's path is refused for a valid number of any form.
 - Reading the files and their dates, and wording and laying out the reports.

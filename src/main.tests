@@ -330,7 +330,10 @@ test "every result shows all of a value's digits, unless some of its groups are 
   shown = if has_usual_card(groups) { starred } else { value }
   with_ledger(() => {
     expect wording_with(value, "odd") == wording_with("VALUE", "plain").replace("VALUE", shown)
-    expect output_of("report odd") == output_of("report plain").replace("VALUE", shown)
+
+    // A row is quoted if a spreadsheet might misread one of its cells.
+    expect output_of("report odd").replace("\"", "")
+      == output_of("report plain").replace("VALUE", shown)
   })
 }
 

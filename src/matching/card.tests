@@ -42,8 +42,9 @@ test "a known card is hidden however it's grouped, and other texts are left" {
 
 // What follows the x passes the Luhn check by itself, as one such number in ten does.
 test "a known card is hidden in full, even if its end looks like another card" {
-  expect hidden("411111111111111x1 500000000009", ["4111111111111111"])
-    == "***************x* ************"
+  other = each("500000000009", "4222222222222")
+  expect hidden("411111111111111x1 {other}", ["4111111111111111"])
+    == "***************x* {"*".repeat(other.size)}"
 }
 
 test "a known card is hidden whatever is around it" (before: Text, after: Text) {
@@ -52,12 +53,17 @@ test "a known card is hidden whatever is around it" (before: Text, after: Text) 
 }
 
 test "a card that no record has is hidden too, unless it's part of a longer group of digits" {
-  number = each("500000000009", "5555555555554444", "6205500000000000004")
+  number = each("4222222222222", "5555555555554444", "6205500000000000004")
   stars = "*".repeat(number.size)
   expect hidden(number) == stars
   expect hidden("7 of c{number}x7") == "7 of c{stars}x7"
   expect hidden("1/{number} 12/27") == "*/{stars} **/**"
   expect hidden("5555555555554444123456") == "5555555555554444123456"
+}
+
+test "a card of an unusual form is hidden only if a record has it" {
+  expect hidden("500000000009") == "500000000009"
+  expect hidden("500000000009", ["500000000009"]) == "************"
 }
 
 test "any mark may group a card's digits" (mark: Char) {

@@ -18,10 +18,11 @@ table is_usual_form(size: Int, first_two_digits: Int) -> Bool {
   _        | _        => false
 }
 
-spec fn is_taken_for_card(digits: [u8], forms: Forms) -> Bool {
-  is_valid(digits)
-    and (forms is :all_valid
-      or is_usual_form(digits.size, 10 * Int(digits[0] - '0') + Int(digits[1] - '0')))
+fn Forms.covers(self, digits: [u8]) -> Bool {
+  require digits.size >= 2
+
+  first_two_digits = 10 * (Int(digits[0]) - Int('0')) + Int(digits[1]) - Int('0')
+  self is :all_valid or is_usual_form(digits.size, first_two_digits)
 }
 
 // Whether `text[start..end]` is a card number in whole groups of digits, with no letter in it.
@@ -30,7 +31,8 @@ spec fn is_whole_card(text: [u8], start: Int, end: Int, forms: Forms) -> Bool {
     and (has_digit_at(text, start) and not has_digit_at(text, start - 1))
     and (has_digit_at(text, end - 1) and not has_digit_at(text, end))
     and (every at in start..end { not text[at].is_letter() })
-    and is_taken_for_card(digits_in(text[start..end]), forms)
+    and is_valid(digits_in(text[start..end]))
+    and forms.covers(digits_in(text[start..end]))
 }
 
 spec fn shows_whole_card(text: [u8], forms: Forms) -> Bool {
@@ -83,7 +85,8 @@ pub fn hide_cards(edit text: [u8], cards: Set<Fingerprint>) {
   if text.count(byte => byte.is_digit()) < min_digits { return }
 
   // Starring one number may bring together the halves of a known card, so that's sought again.
-  if has_known_card(text, cards) or (hide_whole_cards(edit text) and has_known_card(text, cards)) {
+  if has_known_card(text, cards)
+      or (hide_whole_cards(edit text, :usual) and has_known_card(text, cards)) {
     star_digits(edit text)
   }
 }
@@ -112,36 +115,36 @@ pub fn with_ascii_digits(text: Str) -> Text {
   plain
 }
 
-// Whether the text has a valid card number in whole groups of digits.
+// Whether the text has a valid card number of any form, in whole groups of digits.
 pub fn is_in(text: Str) -> Bool {
   var shown = with_ascii_digits(text).into_bytes()
-  hide_whole_cards(edit shown)
+  hide_whole_cards(edit shown, :all_valid)
 }
 
 // Returns whether it found any.
-fn hide_whole_cards(edit text: [u8]) -> Bool {
+fn hide_whole_cards(edit text: [u8], forms: Forms) -> Bool {
   claim every start: Size, end: Size {
-    if is_whole_card(old text, start, end, :all_valid) {
+    if is_whole_card(old text, start, end, forms) {
       every at in start..end { not text[at].is_digit() }
     }
   }
 
   claim is_starred_copy(text, old text)
-  claim if result { shows_whole_card(old text, :all_valid) } else { text == old text }
+  claim if result { shows_whole_card(old text, forms) } else { text == old text }
 
   var start = 0, has_hidden = false
   while start < text.size {
     invariant every at in start..text.size { text[at] == (old text)[at] }
     invariant every first: Size, end: Size {
-      if first < start and is_whole_card(old text, first, end, :all_valid) {
+      if first < start and is_whole_card(old text, first, end, forms) {
         every at in first..end { not text[at].is_digit() }
       }
     }
 
     end = end_of_number(text, start)
     prove text[start..end] == (old text)[start..end]
-    proof cards_in_number(old text, start, end)
-    if has_whole_card(text[start..end]) {
+    proof cards_in_number(old text, start, end, forms)
+    if has_whole_card(text[start..end], forms) {
       star_digits(edit text[start..end])
       has_hidden = true
     }
@@ -152,18 +155,18 @@ fn hide_whole_cards(edit text: [u8]) -> Bool {
   has_hidden
 }
 
-proof fn cards_in_number(text: [u8], start: Int, end: Int) {
+proof fn cards_in_number(text: [u8], start: Int, end: Int, forms: Forms) {
   require 0 <= start <= end <= text.size
   require not has_digit_at(text, start - 1), not has_digit_at(text, end)
 
   claim every first in start..end {
     every last in first..=end {
-      is_whole_card(text, first, last, :all_valid)
-        == is_whole_card(text[start..end], first - start, last - start, :all_valid)
+      is_whole_card(text, first, last, forms)
+        == is_whole_card(text[start..end], first - start, last - start, forms)
     }
   }
 
-  claim if shows_whole_card(text[start..end], :all_valid) { shows_whole_card(text, :all_valid) }
+  claim if shows_whole_card(text[start..end], forms) { shows_whole_card(text, forms) }
 }
 
 fn end_of_number(text: [u8], start: Size) -> Size {
@@ -226,27 +229,27 @@ fn star_digits(edit text: [u8]) {
 
 // Whether some groups of digits in a row make up a card number. Part of a group doesn't count,
 // since nearly every long number has a part that passes the Luhn check.
-fn has_whole_card(number: [u8]) -> Bool {
+fn has_whole_card(number: [u8], forms: Forms) -> Bool {
   proved require every byte in number { not byte.is_letter() }
-  claim result == shows_whole_card(number, :all_valid)
+  claim result == shows_whole_card(number, forms)
 
   if number.size < min_digits { return false }
   for start in 0..number.size {
     invariant every first in 0..start {
-      every end in 0..=number.size { not is_whole_card(number, first, end, :all_valid) }
+      every end in 0..=number.size { not is_whole_card(number, first, end, forms) }
     }
 
     if not number[start].is_digit() or (start > 0 and number[start - 1].is_digit()) { continue }
     var digits = List<u8>()
     for last in start..number.size {
       invariant digits == digits_in(number[start..last])
-      invariant every end in 0..=last { not is_whole_card(number, start, end, :all_valid) }
+      invariant every end in 0..=last { not is_whole_card(number, start, end, forms) }
 
       if not number[last].is_digit() { continue }
       digits.push(number[last])
       if digits.size > max_digits { break }
       ends_group = last + 1 == number.size or not number[last + 1].is_digit()
-      if ends_group and is_card_number(digits) { return true }
+      if ends_group and is_card_number(digits) and forms.covers(digits) { return true }
     }
   }
 
