@@ -120,6 +120,19 @@ test "one bad line refuses the whole batch" with scenarios {
   })
 }
 
+fn cut_short(line: Int) -> CommandResult {
+  failure(1, "line {line}: the last line doesn't end, so the file may be cut short")
+}
+
+test "a batch that's cut in its last cell is refused, and can be sent again" with scenarios {
+  with_ledger(() => {
+    write_file("cut.csv", one_order.trim_suffix("23\n"))
+    expect run_command("import books cut.csv") == cut_short(3)
+    write_file("day.csv", one_order)
+    expect output_of("import books day.csv") == "imported 2 new records, and had 0 already\n"
+  })
+}
+
 test "whatever fails, a batch is imported in full or not at all" with scenarios {
   with_ledger(() => {
     _ = output_of("import books friday")
