@@ -133,6 +133,40 @@ test "a batch that's cut in its last cell is refused, and can be sent again" wit
   })
 }
 
+// A cut can fall in a character, or after a line break that doesn't end a row. Part of the last
+// cell may be valid by itself.
+test "any beginning of a batch and then all of it leaves what all of it would" with scenarios {
+  (columns, first, second) = each(
+    ("time,id,reference", "10:00,c1,\"é\n1\"", "10:00,c2,order-12"),
+    ("reference,time,id", "r,10:00,c12", "r,10:00,c1"),
+    ("id,reference,time", "c1,r,10:00:05", "c2,r,10:00:05.25"),
+  )
+
+  ending = each("\n", "\r\n")
+  shared = "clearing,visa,4111111111111111,2027-01-05"
+  head = "kind,network,card,date,{columns}{ending}"
+  to_first = "{head}{shared},{first}{ending}"
+  to_blank = to_first + ending
+  whole = "{to_blank}{shared},{second}{ending}"
+  row_ends = [head.size, to_first.size, to_blank.size, whole.size]
+  with_ledger(() => {
+    write_file("whole", whole)
+    _ = output_of("import books whole")
+    report = output_of("report books")
+    for size in 0..=whole.size {
+      beginning = whole.bytes[..size]
+      write_file("cut", beginning)
+      _ = run_command("calendar {size} visa holidays --window 2")
+      result = run_command("import {size} cut")
+      _ = output_of("import {size} whole")
+      expect output_of("report {size}") == report
+
+      expect result.exit_code == if row_ends.has(size) { 0 } else { 1 }
+      if not beginning.ends_with("\n") { expect result == cut_short(beginning.split('\n').count()) }
+    }
+  })
+}
+
 test "whatever fails, a batch is imported in full or not at all" with scenarios {
   with_ledger(() => {
     _ = output_of("import books friday")
