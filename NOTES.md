@@ -20,10 +20,6 @@
   ledger holds now. A holiday, a window or a reversal that's loaded later changes it.
 - **How should a wrong record be corrected?** The spec has no way, so a record that's been imported
   can't be changed or removed.
-- **How can a batch be known to be complete?** It has no count or trailer, and its last line needn't
-  end. So a file that's still being written may be accepted with its last cell cut short, as
-  `order-1` for `order-123`. That record then stays, and the whole file is refused for reusing its
-  id. Requiring a final line break would stop this, but would refuse some valid CSV.
 - **Is the journal a "log" that mustn't hold a card number?** The card column is saved only as a
   fingerprint, but references, ids and names are saved as they came, even if one holds a card.
 
@@ -39,6 +35,8 @@
    digits, in a row, pass the Luhn check and have one of the usual forms that README.md lists. No
    error message or log shows a card number of any form.
 7. In a result, an id, a reference or a name that holds neither kind keeps all its digits.
+8. Importing any beginning of a good batch file, and then all of it, leaves the same records as
+   importing all of it once.
 
 ## Other rules
 - A reversal applies to every earlier authorization of its transaction.
@@ -48,6 +46,8 @@
 - A reversal at the very time of presentment lies between authorization and presentment.
 - Amounts play no part in pairing. A batch's other columns are ignored, and aren't saved. But all of
   the file must be UTF-8, and no two columns may have the same name.
+- A batch whose last line doesn't end is refused for that before anything else is checked, even if
+  it's empty or isn't UTF-8.
 - Times count to the millisecond, and finer digits are dropped.
 - A card must have 12 to 19 digits and a correct Luhn check digit, which also catches swapped
   columns. Spaces and dashes in it are ignored.

@@ -38,10 +38,13 @@ for a wrong command line, and 3 if a file or the ledger can't be read or written
 ## The rules
 
 - **Calendars.** Load a network's calendar before its batches. Loading another sets the window and
-  adds its holidays, or with `--replace`, takes the place of the earlier ones.
+  adds its holidays, or with `--replace`, takes the place of the earlier ones. Its last line needn't
+  end.
 - **Batches** are CSV, with the columns of [examples/batch.csv](examples/batch.csv) in any order.
   Dates and times are by the network's clock, and an id is unique across the ledger. One bad line
-  refuses the whole batch. A record that the ledger already has is skipped.
+  refuses the whole batch. A record that the ledger already has is skipped. The last line must end
+  in a line feed, or the file is refused, since it may be cut short. A file that's cut between rows
+  is accepted, and is completed by importing it again once it's whole.
 - **Pairing.** Records with the same network, card and reference are one transaction. Each clearing,
   oldest first, takes the earliest unpaired authorization before it, leaving out any that was
   reversed and then re-authorized. Pairings are final, so import all that you have before `pair`.
@@ -118,4 +121,6 @@ Only tested:
   module src/matching/card open it.
 - That the program's table of usual forms is the one above, which is tried at every length and for
   every first two digits, and that a ledger's path is refused for a valid number of any form.
+- That importing any beginning of a batch file, and then all of it, leaves the same records as
+  importing it once. The tests cut files at every byte.
 - Reading the files and their dates, and wording and laying out the reports.

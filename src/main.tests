@@ -19,6 +19,7 @@ const friday = header + """
   authorization,a2,visa,5555555555554444,order-2,2027-01-15,10:00:00
   authorization,a3,visa,4111111111111111,order-3,2027-01-15,11:00:00
   authorization,a4,visa,4111111111111111,order-4,2027-01-15,12:00:00
+
   """
 
 const later = header + """
@@ -30,6 +31,7 @@ const later = header + """
   clearing,c3,visa,4111111111111111,order-3,2027-01-21,18:00:00
   clearing,c4,visa,4111111111111111,order-4,2027-01-21,18:00:00
   clearing,c5,visa,4111111111111111,order-5,2027-01-21,18:00:00
+
   """
 
 // Runs a test's commands on a machine whose ledger, in books/, knows one network.
@@ -99,7 +101,7 @@ test "a batch that's sent again adds only what's new" with scenarios {
   with_ledger(() => {
     expect output_of("import books friday") == "imported 4 new records, and had 0 already\n"
     expect output_of("import books friday") == "imported 0 new records, and had 4 already\n"
-    write_file("longer", friday + "\nclearing,c1,visa,4111111111111111,order-1,2027-01-20,18:00")
+    write_file("longer", friday + "clearing,c1,visa,4111111111111111,order-1,2027-01-20,18:00\n")
     expect output_of("import books longer") == "imported 1 new record, and had 4 already\n"
     expect output_of("status books")
       .contains("\nbatch 1: 4 records from friday\nbatch 2: 1 record from longer\n")
@@ -167,6 +169,13 @@ test "any beginning of a batch and then all of it leaves what all of it would" w
   })
 }
 
+test "a batch that ends, but isn't UTF-8, can't be read" with scenarios {
+  with_ledger(() => {
+    write_file("odd", friday.bytes.replace("order-1", [0xe9]))
+    expect run_command("import books odd") == failure(3, "\"odd\": it isn't UTF-8 text")
+  })
+}
+
 test "whatever fails, a batch is imported in full or not at all" with scenarios {
   with_ledger(() => {
     _ = output_of("import books friday")
@@ -178,7 +187,7 @@ test "a card number isn't shown, wherever it's typed" with scenarios {
   with_ledger(() => {
     number = "4111111111111111"
     write_file("from-{number}", friday.replace("order-1", number).replace("a3", "a{number}"))
-    write_file("swapped", header + "clearing,c1,visa,order-1,{number},2027-01-20,18:00")
+    write_file("swapped", header + "clearing,c1,visa,order-1,{number},2027-01-20,18:00\n")
     write_file("later", later.replace("order-1", number).replace("c2", "c5555-5555-5555-4444"))
     for command in [
       "import books from-{number}",
@@ -218,6 +227,7 @@ test "nor is one that's grouped by any mark, or that the ledger doesn't know" wi
       header + """
         authorization,{cell},{cell},4111111111111111,{cell},2027-01-15,09:00
         clearing,{cell.replace_first("\"", "\"c")},{cell},4111111111111111,{cell},2027-01-20,18:00
+
         """,
     )
     commands: List<List<Text>> = [
@@ -271,7 +281,7 @@ test "a card is hidden in any script's digits, and another number is left as it 
   typed = in_script("55555555", first) + in_script("55554444", second)
   other = in_script("55555555", first) + in_script("55554445", second)
   with_ledger(() => {
-    write_file("odd", header + "clearing,{other},visa,4111111111111111,{typed},2027-01-20,18:00")
+    write_file("odd", header + "clearing,{other},visa,4111111111111111,{typed},2027-01-20,18:00\n")
     _ = output_of("import books odd")
     for command in ["report books", "explain books {other}"] {
       expect output_of(command).contains("*".repeat(16)) and output_of(command).contains(other)
@@ -293,6 +303,7 @@ test "a card is known to every command, from a record of any kind" with scenario
       header + """
         {kind},x,visa,4111111111111111,order-1,2027-01-20,18:00
         clearing,c1,visa,5555555555554444,{typed},2027-01-20,18:00
+
         """,
     )
     _ = output_of("import books {typed}")
@@ -395,6 +406,7 @@ test "dates, times and neighboring cells aren't taken for a card" with scenarios
       header + """
         authorization,1000,visa,4111111111111111,100{digit},2027-01-18,09:00:0{digit}
         clearing,2000,visa,4111111111111111,100{digit},2027-02-22,18:00
+
         """,
     )
     for command in ["import books odd", "pair books", "report books", "explain books 2000"] {
@@ -524,7 +536,7 @@ test "a holiday that's loaded later lifts a downgrade" with scenarios {
 
 test "a reference can't run as a formula, or control the terminal" with scenarios {
   with_ledger(() => {
-    write_file("odd", header + "clearing,c1,visa,4111111111111111,=A1\u{1b}[2J,2027-01-20,18:00")
+    write_file("odd", header + "clearing,c1,visa,4111111111111111,=A1\u{1b}[2J,2027-01-20,18:00\n")
     _ = output_of("import books odd")
     expect output_of("report books").contains("'=A1\u{fffd}[2J")
   })
@@ -533,7 +545,7 @@ test "a reference can't run as a formula, or control the terminal" with scenario
 test "a reference can't add a line to a transaction's history" with scenarios {
   with_ledger(() => {
     forged = "\"order-1\n  2027-01-19 08:00:00  reversal r1\n\nHistory of order-2\""
-    write_file("odd", header + "clearing,c1,visa,4111111111111111,{forged},2027-01-20,18:00")
+    write_file("odd", header + "clearing,c1,visa,4111111111111111,{forged},2027-01-20,18:00\n")
     _ = output_of("import books odd")
     expect not output_of("explain books c1").contains("\n  2027-01-19")
   })
@@ -716,7 +728,7 @@ test "two commands at once act as if one ran after the other" (
   second: Concurrent,
 ) with scenarios {
   with_ledger(() => {
-    write_file("first", friday + "\nclearing,c1,visa,4111111111111111,order-1,2027-01-20,18:00")
+    write_file("first", friday + "clearing,c1,visa,4111111111111111,order-1,2027-01-20,18:00\n")
     _ = output_of("import books first")
     check_concurrent(first.arguments, second.arguments, reads: ["status books", "report books"])
   })

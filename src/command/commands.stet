@@ -26,7 +26,7 @@ pub fn load_calendar(
 
 // Records that the ledger has already are skipped, so it's safe to run this again after a crash.
 pub fn import_batch(folder: Path, file: Path, name: Str) -> Screened {
-  rows = input.batch(io.read_text(file))
+  rows = read_batch(file)
   var added = 0
   ledger = journal.change(folder, before => {
     records = new_records(before, rows)
@@ -35,6 +35,12 @@ pub fn import_batch(folder: Path, file: Path, name: Str) -> Screened {
   })
 
   screen(ledger, [reports.import_line(added, rows.size - added)])
+}
+
+fn read_batch(file: Path) -> List<Row> {
+  contents = io.read(file)
+  input.check_last_line(contents)
+  input.batch(contents.utf8() else fail io.error(file, :not_utf8))
 }
 
 fn new_records(ledger: Ledger, rows: [Row]) -> List<Record> {

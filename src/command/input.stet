@@ -30,6 +30,16 @@ fn with_lf_endings(text: Str) -> Text {
   plain
 }
 
+// A batch has no count or trailer, so only its last line feed shows that its last cell is whole.
+// This takes bytes, since a file may be cut in the middle of a character.
+pub fn check_last_line(contents: [u8]) {
+  if contents.ends_with("\n") { return }
+  fail BadLine {
+    line: contents.count(byte => byte == '\n') + 1,
+    problem: "the last line doesn't end, so the file may be cut short",
+  }
+}
+
 pub data Row { line: Int, record: Record }
 
 const columns: [Str; 7] = ["kind", "id", "network", "card", "reference", "date", "time"]
