@@ -1,27 +1,7 @@
 # Notes
 
 ## Open questions
-- **Should a reversal with no re-authorization excuse a late clearing?** The spec says that "a
-  reversal and re-authorization restarts the count", but also that a clearing is downgraded
-  "exactly when" it's late and no reversal lies between. The program follows the exact rule, so a
-  clearing of a reversed authorization qualifies however late it is. Such a verdict has its own
-  reason, `reversed`, so that the team can find them all.
-- **Should the order of import decide a verdict?** Take an authorization on 4 January, a reversal
-  and a re-authorization on the 5th, and a clearing on the 29th. That's downgraded. But it pairs with
-  the first authorization and qualifies as `reversed` if `pair` ran before the middle two arrived,
-  or if they share a time and the re-authorization was imported first, as from a file sorted by
-  kind. Reversals could instead always come first in a tie, but one that cancels an authorization in
-  the same second would then be missed.
-- **Should an authorization that's never cleared expire?** It doesn't, and a clearing takes the
-  earliest. So if a monthly charge keeps its reference, one missed clearing makes each later one
-  pair with the month before, and be downgraded. Taking the latest would cure that, but would let a
-  merchant restart the clock without a reversal.
-- **Should a verdict ever be frozen?** Pairings are final, but a verdict is worked out from what the
-  ledger holds now. A holiday, a window or a reversal that's loaded later changes it.
-- **How should a wrong record be corrected?** The spec has no way, so a record that's been imported
-  can't be changed or removed.
-- **Is the journal a "log" that mustn't hold a card number?** The card column is saved only as a
-  fingerprint, but references, ids and names are saved as they came, even if one holds a card.
+None.
 
 ## Rules that must always hold
 1. Adding a holiday never increases the number of settlement days between two dates.

@@ -70,7 +70,16 @@ for a wrong command line, and 3 if a file or the ledger can't be read or written
 
 ## Limits
 
-- An ordinary number of these forms is still starred one time in ten, or more often if its groups
+- A reversal with no re-authorization excuses any delay. Such a verdict has the reason `reversed`.
+- Pairings stay final, even if a reversal arrives after `pair`, and the order of import breaks a
+  tie. So list a reversal before a re-authorization that has the same time.
+- Authorizations don't expire. If a monthly charge keeps its reference, one missed clearing makes
+  each later one pair with the month before.
+- Verdicts aren't frozen. A holiday, a window or a reversal that's loaded later can change one.
+- A record can't be corrected or removed once it's imported.
+- The journal is the store and not a log, so ids, references and names are saved as they came, even
+  if one holds a card.
+- An ordinary number of a usual form is still starred one time in ten, or more often if its groups
   make up several. `explain` still takes such an id.
 - A card that the ledger doesn't have prints if it has another form, if other digits touch it, or if
   letters split it. One that it has prints if other digits are mixed into it, or if words split it
