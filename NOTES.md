@@ -17,12 +17,21 @@ None.
 7. In a result, an id, a reference or a name that holds neither kind keeps all its digits.
 8. Importing any beginning of a good batch file, and then all of it, leaves the same records as
    importing all of it once.
+9. While its network's terms stay the same and no reversal lies between them, a clearing that pairs
+   with an authorization that `due` listed is qualified exactly when it's dated on or before that
+   row's `last_day`.
+10. `due --all` lists every unpaired authorization exactly once.
+11. Expiry never costs a clearing its pairing: a run of `pair` pairs the same clearings as it would
+    with no expiry, and moves no earlier pairing.
 
 ## Other rules
 - A reversal applies to every earlier authorization of its transaction.
 - Records with the same date and time count in the order they were imported, except that clearings
   come after the others.
-- A pairing stays even if a better authorization is imported later.
+- A pairing stays even if a better authorization is imported later, or the expiry changes.
+- `--expiry` reads its number as `--window` does, so `+7` and `007` are 7. One that's too large for
+  a signed 64-bit integer exits 2.
+- With a window of 0, an authorization that's later than `due`'s date is `urgent`, as its count is 0.
 - A reversal at the very time of presentment lies between authorization and presentment.
 - Amounts play no part in pairing. A batch's other columns are ignored, and aren't saved. But all of
   the file must be UTF-8, and no two columns may have the same name.
@@ -37,9 +46,10 @@ None.
 - A ledger's path is refused if it has a valid card number of any form in whole groups of digits,
   since the runtime may print that path unscreened. Such a folder can still be used from inside it,
   as `.`.
-- A control character in a value is printed as U+FFFD. So is a line break, except in `report`, which
-  quotes the cell.
-- `report` puts a ' before a cell that a spreadsheet would run as a formula or change as a number.
+- A control character in a value is printed as U+FFFD. So is a line break, except in `report` and
+  `due`, which quote the cell.
+- `report` and `due` put a ' before a cell that a spreadsheet would run as a formula or change as a
+  number.
 - Commands on one ledger wait for each other. Even those that only read need to write in its folder,
   and after a crash or a failed write they need room there for a copy of the journal.
 - A damaged journal stops every command. But damage to the last entry, if the last command
