@@ -8,6 +8,7 @@ import ./command/commands
 import ./command/input { BadLine }
 import ./command/screening { Screened, ScreenedLog }
 import ./matching/card
+import ./matching/expiry { Days, Expiry }
 import ./storage/journal
 
 // No command prints its result before the journal is safe on disk, or writes to it in another way.
@@ -38,11 +39,29 @@ type Folder = cli.File
 type Network = Text where not it.is_empty() and it == it.trim(), "can't be blank or padded"
 
 data CalendarOptions {
-  window: Size,   // the most settlement days that a presentment may take
-  replace: Bool,  // forget the holidays that were loaded before
+  window: Size,           // the most settlement days that a presentment may take
+  replace: Bool,          // forget the holidays that were loaded before
+  expiry: ExpiryOption?,  // the calendar days that an authorization lasts, or never
 }
 
-CalendarOptions is cli.Cli { window as "--window DAYS" }
+CalendarOptions is cli.Cli { window as "--window DAYS", expiry as "--expiry DAYS" }
+
+data ExpiryOption { value: Expiry }
+
+ExpiryOption is Shown {
+  fn text(self) -> Text {
+    if @value is :after(days) { "{days}" } else { "never" }
+  }
+}
+
+ExpiryOption is FromText {
+  misfit = "must be a whole number from 0, or never"
+
+  fn read(text: Str) -> ExpiryOption? {
+    if text == "never" { return ExpiryOption { value: :unlimited } }
+    ExpiryOption { value: :after(try Days.of(try text.to_int())) }
+  }
+}
 
 const refused: u8 = 1
 const disk_failed: u8 = 3
@@ -52,8 +71,14 @@ fn run(command: Command) -> Screened {
   claim journal.commit.calls.size <= 1
 
   match command {
-    :calendar(ledger, network, file, options) =>
-      commands.load_calendar(ledger.path(), network, file.path(), options.window, options.replace)
+    :calendar(ledger, network, file, options) => commands.load_calendar(
+      ledger.path(),
+      network,
+      file.path(),
+      options.window,
+      options.replace,
+      options.expiry?.value,
+    )
     :import_batch(ledger, file) => commands.import_batch(ledger.path(), file.path(), file.text())
     :pair(ledger) => commands.pair(ledger.path())
     :report(ledger) => commands.report(ledger.path())

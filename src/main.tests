@@ -71,6 +71,44 @@ test "a calendar adds to the last one, unless it replaces it" with scenarios {
   })
 }
 
+test "a network keeps its expiry until a calendar gives another" with scenarios {
+  with_ledger(() => {
+    for (options, ending) in [
+      ("--expiry 7", ", expiry after 7 days"),
+      ("", ", expiry after 7 days"),
+      ("--replace", ", expiry after 7 days"),
+      ("--expiry 1", ", expiry after 1 day"),
+      ("--expiry never", ""),
+      ("", ""),
+      ("--expiry 0", ", expiry after 0 days"),
+    ] {
+      line = "network visa: window of 2 settlement days, 1 holiday{ending}\n"
+      expect output_of("calendar books visa holidays --window 2 {options}") == line
+      expect output_of("status books").starts_with(line)
+    }
+
+    expect output_of("calendar books amex holidays --window 2").ends_with("1 holiday\n")
+  })
+}
+
+test "an expiry is a whole number from 0, or never" with scenarios {
+  with_ledger(() => {
+    for typed in ["-1", "1.5", "7d", "Never", "unlimited", "''", "' 7'"] {
+      expect run_command("calendar books visa holidays --window 2 --expiry {typed}")
+        == failure(2, "--expiry must be a whole number from 0, or never (see --help)")
+    }
+
+    expect run_command("calendar books visa holidays --window 2 --expiry").exit_code == 2
+  })
+}
+
+test "a card that's typed as an expiry is hidden, and the numbers beside it aren't" with scenarios {
+  with_ledger(() => {
+    expect output_of("calendar books visa holidays --window 2 --expiry 5555555555554444")
+      .ends_with("2 settlement days, 1 holiday, expiry after *,***,***,***,***,*** days\n")
+  })
+}
+
 test "mistakes have their own exit codes" with scenarios {
   with_ledger(() => {
     write_file("bad", "2027-01-01\nMonday\n")
@@ -93,7 +131,7 @@ test "a ledger's path may have a long number in it, but not a card's" with scena
 test "whatever fails, a calendar is loaded in full or not at all" with scenarios {
   with_ledger(() => {
     write_file("more", "2027-01-01\n2027-02-15\n")
-    check_all_or_nothing("calendar books visa more --window 3", reads: ["status books"])
+    check_all_or_nothing("calendar books visa more --window 3 --expiry 7", reads: ["status books"])
   })
 }
 

@@ -4,6 +4,7 @@ import /src/storage/journal
 import /src/storage/ledger { Batch, CalendarLoad, Ledger }
 import ./explanation
 import ./input { BadLine, Row }
+import /src/matching/expiry { Expiry }
 import /src/matching/pairing
 import /src/matching/record { Record }
 import ./reports
@@ -17,9 +18,10 @@ pub fn load_calendar(
   file: Path,
   window: Size,
   replaces: Bool,
+  expiry: Expiry?,
 ) -> Screened {
   holidays = input.holidays(io.read_text(file))
-  load = CalendarLoad { network, window, holidays, replaces }
+  load = CalendarLoad { network, window, holidays, replaces, expiry }
   ledger = journal.start_or_change(folder, :calendar(load))
   screen(ledger, [reports.network_line(network, ledger.networks[network])])
 }

@@ -9,7 +9,15 @@ import ./screening { Line }
 
 pub fn network_line(network: Str, terms: Terms) -> Line {
   holidays = terms.calendar.holidays.size.with_noun("holiday", "holidays")
-  ["network ", network, ": window of ", settlement_days(terms.window), ", {holidays}"]
+  var line: Line = [
+    "network ",
+    network,
+    ": window of ",
+    settlement_days(terms.window),
+    ", {holidays}",
+  ]
+  if terms.expiry is :after(days) { line += [", expiry after ", days.with_noun("day", "days")] }
+  line
 }
 
 pub fn import_line(added: Int, skipped: Int) -> Line {

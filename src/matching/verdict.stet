@@ -3,9 +3,10 @@ pub module
 
 import /src/calendar/calendar { Calendar, days_counted }
 import ./book { Book, Pairing, Position, is_reversal_between }
+import ./expiry { Expiry }
 
 // A network's rules. `window` is the most settlement days that a presentment may take.
-pub data Terms { calendar: Calendar, window: Size }
+pub data Terms { calendar: Calendar, window: Size, expiry: Expiry = :unlimited }
 
 pub type Reason = in_window | reversed(Position) | late
 

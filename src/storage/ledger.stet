@@ -6,6 +6,7 @@ import bytes { Bytes }
 import time { Date, DayNumber }
 import /src/calendar/calendar { Calendar, days_counted }
 import /src/matching/book { Book, Pairing, Position }
+import /src/matching/expiry { Expiry }
 import /src/matching/record { Record }
 import /src/matching/verdict { Terms, Verdict }
 
@@ -15,7 +16,14 @@ pub type Entry = calendar(CalendarLoad) | batch(Batch) | pairings(List<Pairing>)
 
 pub Entry is Bytes { is_saved = true }
 
-pub data CalendarLoad { network: Text, window: Size, holidays: List<Date>, replaces: Bool }
+pub data CalendarLoad {
+  network: Text,
+  window: Size,
+  holidays: List<Date>,
+  replaces: Bool,
+  expiry: Expiry? = none,  // none keeps the one that the network has
+}
+
 pub data Batch { name: Text, records: List<Record> }
 
 // A batch's records are those from position `start` up to `end`.
@@ -130,6 +138,7 @@ pub fn Ledger.apply(edit self, take entry: Entry) {
 spec fn has_loaded(now: Map<Text, Terms>, before: Map<Text, Terms>, load: CalendarLoad) -> Bool {
   terms = now.get(load.network) else return false
   terms.window == load.window
+    and terms.expiry == (load.expiry else before.get(load.network)?.expiry else :unlimited)
     and (every day: DayNumber {
       is_kept = not load.replaces
         and before.get(load.network) is some(earlier)
@@ -158,6 +167,7 @@ fn Ledger.load_calendar(edit self, load: CalendarLoad) {
 
   edit terms = @networks.get_or_insert(load.network, Terms { calendar: Calendar.new(), window: 0 })
   terms.window = load.window
+  if load.expiry is some(expiry) { terms.expiry = expiry }
   if load.replaces { terms.calendar = Calendar.new() }
   terms.calendar.add_holidays(load.holidays)
 }

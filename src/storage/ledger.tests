@@ -1,3 +1,4 @@
+import codec
 import /src/matching/pairing
 import /src/matching/record { Kind }
 import /src/matching/samples { january, sample, transaction }
@@ -31,6 +32,11 @@ test "a record that reuses an id is refused, whichever part of it differs" {
   )
 
   expect ledger.needs(other) fails :id_conflict
+}
+
+test "a calendar that was saved before there were expiries still reads, and sets none" {
+  saved = codec.from_hex("c19ea984af166281e89addd40261196451004476697361") else panic("not hex")
+  expect bytes.try_decode<Entry>(saved) == load("visa", 2, [18])
 }
 
 // The model below is written from SPEC.md and README.md, and calls none of the program's rules.
