@@ -754,6 +754,58 @@ test "the lack of a verdict is explained" with scenarios {
   })
 }
 
+const lapsing = header + """
+  authorization,g1,visa,4111111111111111,gym,2026-12-14,09:00:00
+  authorization,g2,visa,4111111111111111,gym,2027-01-14,09:00:00
+  clearing,c1,visa,4111111111111111,gym,2027-01-15,18:00:00
+  authorization,h1,visa,4111111111111111,hotel,2026-12-21,09:00:00
+  authorization,h2,visa,4111111111111111,hotel,2027-01-04,09:00:00
+  clearing,c2,visa,4111111111111111,hotel,2027-01-19,18:00:00
+  authorization,s1,visa,4111111111111111,split,2027-01-12,09:00:00
+  authorization,s2,visa,4111111111111111,split,2027-01-18,09:00:00
+  clearing,c3,visa,4111111111111111,split,2027-01-19,18:00:00
+  authorization,a1,visa,4111111111111111,order-1,2027-01-21,09:00:00
+  authorization,a2,visa,4111111111111111,order-2,2027-01-20,09:00:00
+  authorization,a3,visa,4111111111111111,ref 5555555555554444,2027-01-19,17:00:00
+  authorization,a4,visa,4111111111111111,order-4,2027-01-13,09:00:00
+  authorization,a5,visa,4111111111111111,order-5,2027-01-12,23:59:59
+  authorization,v1,visa,4111111111111111,order-6,2027-01-11,09:00:00
+  reversal,r1,visa,4111111111111111,order-6,2027-01-19,08:30:00
+  authorization,v2,visa,4111111111111111,order-6,2027-01-19,08:30:00
+  authorization,v3,visa,4111111111111111,order-7,2027-01-20,09:00:00
+  reversal,r2,visa,4111111111111111,order-7,2027-01-20,09:05:00
+
+  """
+
+fn with_expiry(scene: fn()) {
+  with_ledger(() => {
+    expect output_of("calendar books visa holidays --window 2 --expiry 7")
+      == "network visa: window of 2 settlement days, 1 holiday, expiry after 7 days\n"
+    write_file("lapsing", lapsing)
+    expect output_of("import books lapsing") == "imported 19 new records, and had 0 already\n"
+    scene()
+  })
+}
+
+test "a missed clearing doesn't downgrade the next, and the pairing stays" with scenarios {
+  with_expiry(() => {
+    totals = "3 pairings in all, with 0 clearings and 11 authorizations unpaired\n"
+    expect output_of("pair books") == "made 3 new pairings\n{totals}"
+    report = output_of("report books")
+    expect report == """
+      clearing,network,reference,presented,authorization,authorized,settlement_days,window,verdict,reason
+      c1,visa,gym,2027-01-15,g2,2027-01-14,1,2,qualified,in_window
+      c2,visa,hotel,2027-01-19,h2,2027-01-04,10,2,downgraded,late
+      c3,visa,split,2027-01-19,s1,2027-01-12,4,2,downgraded,late
+
+      """
+
+    _ = output_of("calendar books visa holidays --window 2 --expiry never")
+    expect output_of("pair books") == "made 0 new pairings\n{totals}"
+    expect output_of("report books") == report
+  })
+}
+
 table Concurrent | arguments: Str {
   import_batch   | "import books later"
   pair           | "pair books"

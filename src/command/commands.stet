@@ -77,7 +77,7 @@ fn new_records(ledger: Ledger, rows: [Row]) -> List<Record> {
 pub fn pair(folder: Path) -> Screened {
   var added = 0
   ledger = journal.change(folder, before => {
-    pairings = pairing.propose(before.book)
+    pairings = pairing.propose(before.book, before.networks)
     added = pairings.size
     if pairings.is_empty() { none } else { :pairings(pairings) }
   })

@@ -13,7 +13,7 @@ pub fn explain(ledger: Ledger, position: Position) -> List<Line> {
   summary: List<Line> = if ledger.verdict_on(clearing) is some(verdict) {
     decision(ledger.book, verdict) + [day_count(ledger, verdict)]
   } else {
-    no_verdict(ledger.book, position)
+    no_verdict(ledger, position)
   }
 
   summary + [Line()] + history(ledger, position)
@@ -61,14 +61,14 @@ fn day_count(ledger: Ledger, verdict: Verdict) -> Line {
   line
 }
 
-fn no_verdict(book: Book, position: Position) -> List<Line> {
-  record = book.records[position]
+fn no_verdict(ledger: Ledger, position: Position) -> List<Line> {
+  record = ledger.book.records[position]
   if record.kind is :reversal {
     return [["Reversal ", record.id, " has no verdict of its own."]]
   }
 
-  is_ready =
-    pairing.propose(book).any(it => position == it.clearing or position == it.authorization)
+  is_ready = pairing.propose(ledger.book, ledger.networks)
+    .any(it => position == it.clearing or position == it.authorization)
   why = if is_ready {
     "The next run of pair will pair it."
   } else if record.kind is :clearing {

@@ -4,7 +4,9 @@ pub module
 part proofs/pairing
 
 import ./book { Book, Pairing, Position }
+import ./expiry { Expiry }
 import ./record { Kind, Record, Transaction }
+import ./verdict { Terms }
 
 // Whether two records are of one transaction, and `first` comes first. Of records with the same
 // time, clearings come last, and otherwise the first imported is first.
@@ -54,22 +56,41 @@ spec fn is_unpaired(book: Book, position: Position, kind: Kind) -> Bool {
     and not book.clearing_of.has(position)
 }
 
-// Whether the clearing gets this authorization or an earlier one, or else an older clearing gets
-// it.
+// Whether this authorization has expired on the date of the record `last`.
+spec fn is_expired_by(records: [Record], expiry: Expiry, authorization: Int, last: Int) -> Bool {
+  authorized = records.get(authorization) else return false
+  now = records.get(last) else return false
+  expiry is :after(days) and now.date().day_number() > authorized.date().day_number() + days
+}
+
+// Whether the clearing would rather have `taken` than `other`. It wants the earliest that hasn't
+// expired, and failing that, the latest.
+spec fn prefers(records: [Record], expiry: Expiry, clearing: Int, taken: Int, other: Int) -> Bool {
+  if is_expired_by(records, expiry, taken, clearing) {
+    is_expired_by(records, expiry, other, clearing) and precedes(records, other, taken)
+  } else {
+    is_expired_by(records, expiry, other, clearing) or precedes(records, taken, other)
+  }
+}
+
+// Whether the clearing gets this authorization or one that it prefers, or else an older clearing
+// gets it.
 spec fn is_served(
   records: [Record],
+  expiry: Expiry,
   pairings: [Pairing],
   clearing: Position,
   authorization: Position,
 ) -> Bool {
   any pairing in pairings {
-    (pairing.clearing == clearing and is_up_to(records, pairing.authorization, authorization))
-      or (pairing.authorization == authorization and precedes(records, pairing.clearing, clearing))
+    (pairing.clearing == clearing
+        and prefers(records, expiry, clearing, pairing.authorization, authorization))
+      or (pairing.authorization == authorization and is_up_to(records, pairing.clearing, clearing))
   }
 }
 
 // Returns the pairings that can be made now, in the order that their clearings were imported.
-pub fn propose(book: Book) -> List<Pairing> {
+pub fn propose(book: Book, networks: Map<Text, Terms>) -> List<Pairing> {
   // The book accepts them all.
   claim book.can_pair_all(result)
 
@@ -82,11 +103,12 @@ pub fn propose(book: Book) -> List<Pairing> {
     }
   }
 
-  // Each clearing, oldest first, takes the earliest authorization that it may.
+  // Each clearing, oldest first, takes the authorization that it prefers, of those that it may.
   claim every pairing in result { may_take(book, pairing.clearing, pairing.authorization) }
   claim every clearing: Position, authorization: Position {
     if may_take(book, clearing, authorization) {
-      is_served(book.records, result, clearing, authorization)
+      networks.get(book.records[clearing].transaction.network) is some(terms)
+        and is_served(book.records, terms.expiry, result, clearing, authorization)
     }
   }
 
@@ -102,13 +124,15 @@ pub fn propose(book: Book) -> List<Pairing> {
     invariant every clearing: Position, authorization: Position {
       if may_take(book, clearing, authorization)
           and not _rest.has(book.records[clearing].transaction) {
-        is_served(book.records, pairings, clearing, authorization)
+        networks.get(book.records[clearing].transaction.network) is some(terms)
+          and is_served(book.records, terms.expiry, pairings, clearing, authorization)
       }
     }
 
     ordered = in_time_order(book, history)
     prove is_history(book.records, ordered, transaction)
-    pairings.append(pair_within(book, ordered, proof_only(transaction)))
+    expiry = networks[transaction.network].expiry
+    pairings.append(pair_within(book, expiry, ordered, proof_only(transaction)))
   }
 
   pairings.sort_by_int(pairing => pairing.clearing)
@@ -175,10 +199,27 @@ fn in_time_order(book: Book, positions: [Position]) -> List<Position> {
   })
 }
 
-// Each clearing takes the earliest open authorization, so that authorizing again can't restart the
-// clock without a reversal.
+// A transaction's open authorizations, oldest first. Those that a clearing has found expired are
+// set aside, so that no later one has to step over them.
+type Open { expired: List<Position> = [], rest: Deque<Position> = Deque() }
+
+spec fn Open.items(self) -> [Position] { @expired + @rest.items() }
+
+// Takes the earliest that hasn't expired, so that authorizing again can't restart the clock without
+// a reversal. If all have, it takes the latest.
+fn Open.take_for(edit self, book: Book, expiry: Expiry, clearing: Position) -> Position? {
+  presented = book.records[clearing].date()
+  while @rest.pop_front() is some(earliest) {
+    if not expiry.has_expired(book.records[earliest].date(), presented) { return earliest }
+    @expired.push(earliest)
+  }
+
+  @expired.pop()
+}
+
 fn pair_within(
   book: Book,
+  expiry: Expiry,
   history: [Position],
   transaction: ProofOnly<Transaction>,
 ) -> List<Pairing> {
@@ -192,11 +233,11 @@ fn pair_within(
   claim every clearing: Position, authorization: Position {
     if may_take(book, clearing, authorization)
         and book.records[clearing].transaction == transaction {
-      is_served(book.records, result, clearing, authorization)
+      is_served(book.records, expiry, result, clearing, authorization)
     }
   }
 
-  var pairings = List<Pairing>(), open = Deque<Position>(), is_reversed = false
+  var pairings = List<Pairing>(), open = Open {}, is_reversed = false
   spec var last = -1
   for done, position in history {
     invariant last == if done == 0 { -1 } else { history[done - 1] }
@@ -213,7 +254,8 @@ fn pair_within(
         and not open.items().has(pairing.authorization)
     }
 
-    invariant serves_all(book, pairings, last)
+    invariant serves_all(book, expiry, pairings, last)
+    invariant every lapsed in open.expired { is_expired_by(book.records, expiry, lapsed, last) }
 
     proof is_next_in_history(book.records, history, transaction, done)
     proof one_more_record(book.records, last, position)
@@ -222,11 +264,13 @@ fn pair_within(
       :reversal => is_reversed = true
       :authorization => {
         // A re-authorization replaces all that was reversed.
-        if is_reversed { open.clear() }
+        if is_reversed { open = Open {} }
         is_reversed = false
-        if not book.is_paired(position) { open.push_back(position) }
+        if not book.is_paired(position) { open.rest.push_back(position) }
       }
-      :clearing => if not book.is_paired(position) and open.pop_front() is some(authorization) {
+      :clearing => {
+        if book.is_paired(position) { continue }
+        authorization = open.take_for(book, expiry, position) else continue
         pairings.push(Pairing { clearing: position, authorization })
       }
     }

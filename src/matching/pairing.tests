@@ -1,16 +1,16 @@
 import ./record { Record }
-import ./samples { book_of, sample, transaction }
+import ./samples { book_of, sample, transaction, visa }
 
 // Makes the proposed pairings, and returns them as "clearing=authorization".
-fn pair_all(edit book: Book) -> Text {
-  pairings = propose(book)
+fn pair_all(edit book: Book, expiry: Expiry = :unlimited) -> Text {
+  pairings = propose(book, visa(expiry))
   for pairing in pairings { book.pair(pairing) }
   pairings.map(it => "{book.records[it.clearing].id}={book.records[it.authorization].id}").join(" ")
 }
 
-fn pairs_of(records: [Record]) -> Text {
+fn pairs_of(records: [Record], expiry: Expiry = :unlimited) -> Text {
   var book = book_of(records)
-  pair_all(edit book)
+  pair_all(edit book, expiry)
 }
 
 fn authorized(id: Str, day: Int) -> Record { sample(:authorization, id, day) }
@@ -50,4 +50,24 @@ test "a clearing waits for its authorization, and then keeps it" {
   expect pair_all(edit book) == "c1=a2"
   book.add(authorized("a1", 4))
   expect pair_all(edit book) == ""
+}
+
+test "a clearing passes over an authorization that has expired, by dates and not by hours" {
+  history = [sample(:authorization, "a1", 4, hour: each(0, 23)), authorized("a2", 7)]
+  clearing = sample(:clearing, "c1", 7, hour: each(12, 23))
+  expect pairs_of(history + [clearing], :after(each(3, Int.max_value()))) == "c1=a1"
+  expect pairs_of(history + [clearing], :after(each(0, 2))) == "c1=a2"
+}
+
+test "if all have expired, a clearing takes the latest that isn't replaced" {
+  history = [authorized("a1", 4), reversed("r1", 4), authorized("a2", 5), authorized("a3", 5)]
+  expect pairs_of(history + [cleared("c1", 8), cleared("c2", 9), cleared("c3", 9)], :after(1))
+    == "c1=a3 c2=a2"
+}
+
+test "an authorization that was passed over can still be taken, until it's replaced" {
+  history = [authorized("a1", 4), authorized("a2", 8), cleared("c1", 8), cleared("c2", 12)]
+  expect pairs_of(history, :after(1)) == "c1=a2 c2=a1"
+  again = [reversed("r1", 9), authorized("a3", 9), cleared("c3", 13)]
+  expect pairs_of(history[..] + again, :after(1)) == "c1=a2 c2=a3"
 }

@@ -2,9 +2,12 @@
 pub module
 
 import time { Date }
+import /src/calendar/calendar { Calendar }
 import ./book { Book }
 import ./card
+import ./expiry { Expiry }
 import ./record { Kind, Record, Transaction }
+import ./verdict { Terms }
 
 pub fn transaction(
   network: Str = "visa",
@@ -25,6 +28,11 @@ pub fn book_of(records: [Record]) -> Book {
   var book = Book.new()
   for record in records { book.add(record) }
   book
+}
+
+// The only network, with a window of two days and no holidays.
+pub fn visa(expiry: Expiry) -> Map<Text, Terms> {
+  Map.of_pairs([("visa", Terms { calendar: Calendar.new(), window: 2, expiry })])
 }
 
 pub type CardSize = Int where 12 <= it <= 19

@@ -3,8 +3,15 @@ import /src/matching/pairing
 import /src/matching/record { Kind }
 import /src/matching/samples { january, sample, transaction }
 
-fn load(network: Str, window: Size, holidays: [Int], replaces: Bool = false) -> Entry {
-  :calendar(CalendarLoad { network, window, holidays: holidays.map(day => january(day)), replaces })
+fn load(
+  network: Str,
+  window: Size,
+  days: [Int],
+  replaces: Bool = false,
+  expiry: Expiry? = none,
+) -> Entry {
+  holidays = days.map(day => january(day))
+  :calendar(CalendarLoad { network, window, holidays, replaces, expiry })
 }
 
 test "a record is needed once, and only for a known network" {
@@ -53,7 +60,16 @@ table Order | network: Str | number: Str {
 }
 
 data Event { kind: Kind, order: Order, day: Day, is_evening: Bool }
-data Load { order: Order, window: Window, holidays: List<Day>, replaces: Bool }
+type ExpiryChange = keep | remove | set(Window)
+
+data Load {
+  order: Order,
+  window: Window,
+  holidays: List<Day>,
+  replaces: Bool,
+  expiry: ExpiryChange,
+}
+
 type Step = batch(List<Event>) | load(Load) | pair
 
 type Model { events: List<Event> = [], loads: List<Load> = [], pairs: Map<Int, Int> = Map() }
@@ -78,6 +94,16 @@ fn Model.between(self, kind: Kind, from: Int, to: Int) -> List<Int> {
   @all(kind).filter(i => @precedes(from, i) and @precedes(i, to))
 }
 
+fn Model.loads_for(self, event: Int) -> List<Load> {
+  @loads.filter(it => it.order.network == @events[event].order.network)
+}
+
+fn Model.has_expired(self, authorization: Int, day: Int) -> Bool {
+  @loads_for(authorization).last_where(it => it.expiry is not :keep) is some(load)
+    and load.expiry is :set(days)
+    and day > @events[authorization].day + days
+}
+
 fn Model.pair(edit self) {
   for clearing in @all(:clearing).sorted_by(i => (@events[i].day, @events[i].hour())) {
     open = @all(:authorization).filter(i => {
@@ -86,8 +112,10 @@ fn Model.pair(edit self) {
       @precedes(i, clearing) and not is_replaced and not @pairs.values().has(i)
     })
 
-    earliest = open.first_where(i => not open.any(other => @precedes(other, i))) else continue
-    if not @pairs.has(clearing) { @pairs[clearing] = earliest }
+    live = open.filter(i => not @has_expired(i, @events[clearing].day))
+    earliest = live.first_where(i => not live.any(other => @precedes(other, i)))
+    latest = open.first_where(i => not open.any(other => @precedes(i, other))) else continue
+    if not @pairs.has(clearing) { @pairs[clearing] = earliest else latest }
   }
 }
 
@@ -95,7 +123,7 @@ fn Model.pair(edit self) {
 fn Model.verdict(self, clearing: Int) -> (Int, Int, Bool)? {
   authorization = try @pairs.get(clearing)
   var window = 2, holidays = List<Day>(), days = 0
-  for load in @loads.filter(it => it.order.network == @events[clearing].order.network) {
+  for load in @loads_for(clearing) {
     window = load.window
     if load.replaces { holidays.clear() }
     holidays.extend(load.holidays)
@@ -122,15 +150,28 @@ fn entry_for(step: Step, ledger: Ledger) -> Entry {
       records = List.filled_by(events.size, i => events[i].record("id-{first + i}"))
       :batch(Batch { name: "batch", records })
     }
-    :load(it) => load(it.order.network, it.window, it.holidays.map(day => Int(day)), it.replaces)
-    :pair => :pairings(pairing.propose(ledger.book))
+    :load(it) => {
+      expiry: Expiry? = match it.expiry {
+        :keep => none
+        :remove => :unlimited
+        :set(days) => :after(days)
+      }
+
+      load(it.order.network, it.window, it.holidays.map(day => Int(day)), it.replaces, expiry)
+    }
+    :pair => :pairings(pairing.propose(ledger.book, ledger.networks))
   }
 }
 
-test "pairings and verdicts agree with a plain model" (first: [Event; 8], steps: List<Step>) {
+data History { start: Load?, first: [Event; 8], steps: List<Step> }
+
+// Takes the ledger and the model through a history, and calls `check` after each step.
+fn History.play(self, check: fn(Ledger, Model)) {
   var ledger = Ledger.new(), model = Model {}
   for network in ["visa", "amex"] { ledger.apply(load(network, 2, [])) }
-  for step in [Step.batch(copy first[..])] + steps.first_items(8) + [Step.pair] {
+  var steps = [Step.batch(copy @first[..])] + @steps.first_items(8) + [Step.pair]
+  if @start is some(it) { steps.insert(0, :load(it)) }
+  for step in steps {
     saved = bytes.encode(entry_for(step, ledger))
     ledger.apply(bytes.try_decode<Entry>(saved) else panic("an entry reads back"))
     match step {
@@ -139,10 +180,27 @@ test "pairings and verdicts agree with a plain model" (first: [Event; 8], steps:
       :pair => model.pair()
     }
 
+    check(ledger, model)
+  }
+}
+
+test "pairings and verdicts agree with a plain model" (history: History) {
+  history.play((ledger, model) => {
     for position in 0..model.events.size {
       found = ledger.verdict_on(position)
         .map(it => (Int(it.pairing.authorization), it.settlement_days, it.is_downgraded()))
       expect found == model.verdict(position)
     }
-  }
+  })
+}
+
+test "the same clearings are paired with any expiry as with none" (history: History, days: Window) {
+  history.play((ledger, _) => {
+    expect clearings_paired(ledger, :after(days)) == clearings_paired(ledger, :unlimited)
+  })
+}
+
+fn clearings_paired(ledger: Ledger, expiry: Expiry) -> List<Position> {
+  networks = Map.of_pairs(ledger.networks.map((name, terms) => (name, Terms { ..terms, expiry })))
+  pairing.propose(ledger.book, networks).map(it => it.clearing)
 }

@@ -65,10 +65,10 @@ spec fn accounts_for_all(book: Book, open: [Position], pairings: [Pairing], last
   }
 }
 
-spec fn serves_all(book: Book, pairings: [Pairing], last: Int) -> Bool {
+spec fn serves_all(book: Book, expiry: Expiry, pairings: [Pairing], last: Int) -> Bool {
   every clearing: Position, authorization: Position {
     if may_take(book, clearing, authorization) and is_up_to(book.records, clearing, last) {
-      is_served(book.records, pairings, clearing, authorization)
+      is_served(book.records, expiry, pairings, clearing, authorization)
     }
   }
 }
