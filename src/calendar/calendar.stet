@@ -3,6 +3,8 @@ pub module
 
 import time { Date, DayNumber }
 
+pub const end_of_time: Date = Date { year: 9999, month: 12, day: 31 }
+
 pub type Calendar { pub readonly holidays: List<DayNumber> = [] }
   // A holiday that was listed twice would be taken off the count twice.
   claim every day in @holidays { @holidays.count(other => other == day) == 1 }
@@ -63,6 +65,27 @@ pub fn Calendar.settlement_days(self, from: Date, to: Date) -> Int {
   proof count_by_weeks(@holidays, first, last)
   closed = @holidays.count(day => first < day <= last and (day + 3).floor_mod(7) < 5)
   weekdays_through(last) - weekdays_through(first) - closed
+}
+
+// The latest date that's no more than `window` settlement days after `from`, or the end of time. It
+// may not be a settlement day itself.
+pub fn Calendar.last_day(self, from: Date, window: Size) -> Date {
+  claim every day: DayNumber {
+    (day <= result.day_number()) == (days_counted(@holidays, from.day_number(), day) <= window)
+  }
+
+  // A binary search, so that a huge window takes no longer.
+  var low = from.day_number(), high = end_of_time.day_number()
+  while low < high {
+    middle = (low + high).floor_div(2) + 1
+    if @settlement_days(from, Date.from_day_number(middle)) <= window {
+      low = middle
+    } else {
+      high = middle - 1
+    }
+  }
+
+  Date.from_day_number(low)
 }
 
 // The holidays that `settlement_days` leaves out, earliest first.
