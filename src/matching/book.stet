@@ -183,3 +183,23 @@ pub fn Book.reversal_between(self, pairing: Pairing) -> Position? {
   (reversed, position) = (try later.next()).key
   if reversed <= clearing.at { position } else { none }
 }
+
+// Whether the record at `position` is a reversal of this authorization's transaction, and follows
+// it.
+pub spec fn is_reversal_after(records: [Record], authorization: Position, position: Int) -> Bool {
+  reversal = records.get(position) else return false
+  authorized = records.get(authorization) else return false
+  reversal.kind is :reversal
+    and reversal.transaction == authorized.transaction
+    and (authorized.at < reversal.at or (authorized.at == reversal.at and authorization < position))
+}
+
+pub fn Book.is_reversed(self, authorization: Position) -> Bool {
+  claim result
+    == any position in 0..@records.size { is_reversal_after(@records, authorization, position) }
+
+  record = @records[authorization]
+  listed = @reversals.get(record.transaction) else return false
+  var later = listed.iter().greater_than((record.at, authorization))
+  later.next() is not none
+}

@@ -49,7 +49,7 @@ spec fn may_take(book: Book, clearing: Position, authorization: Position) -> Boo
     and not is_replaced_by(book.records, authorization, clearing)
 }
 
-spec fn is_unpaired(book: Book, position: Position, kind: Kind) -> Bool {
+internal spec fn is_unpaired(book: Book, position: Position, kind: Kind) -> Bool {
   book.records.get(position) is some(record)
     and record.kind == kind
     and not book.authorization_of.has(position)

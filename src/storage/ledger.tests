@@ -1,4 +1,5 @@
 import codec
+import /src/matching/due { Standing }
 import /src/matching/pairing
 import /src/matching/record { Kind }
 import /src/matching/samples { january, sample, transaction }
@@ -119,21 +120,52 @@ fn Model.pair(edit self) {
   }
 }
 
-// The authorization, the settlement days, and whether it's downgraded.
-fn Model.verdict(self, clearing: Int) -> (Int, Int, Bool)? {
-  authorization = try @pairs.get(clearing)
-  var window = 2, holidays = List<Day>(), days = 0
-  for load in @loads_for(clearing) {
-    window = load.window
+fn Model.window(self, event: Int) -> Int { @loads_for(event).last()?.window else 2 }
+
+// The settlement days from an authorization to a day of January.
+fn Model.count(self, authorization: Int, to: Int) -> Int {
+  var holidays = List<Day>(), days = 0
+  for load in @loads_for(authorization) {
     if load.replaces { holidays.clear() }
     holidays.extend(load.holidays)
   }
 
-  for day in @events[authorization].day + 1..=@events[clearing].day {
-    if day != 9 and day != 10 and not holidays.any(holiday => holiday == day) { days += 1 }
+  for day in @events[authorization].day + 1..=to {
+    if day % 7 != 2 and day % 7 != 3 and not holidays.any(holiday => holiday == day) { days += 1 }
   }
 
-  (authorization, days, days > window and @between(:reversal, authorization, clearing).is_empty())
+  days
+}
+
+// The authorization, the settlement days, and whether it's downgraded.
+fn Model.verdict(self, clearing: Int) -> (Int, Int, Bool)? {
+  authorization = try @pairs.get(clearing)
+  days = @count(authorization, @events[clearing].day)
+  is_excused = not @between(:reversal, authorization, clearing).is_empty()
+  (authorization, days, days > @window(clearing) and not is_excused)
+}
+
+fn Model.standings(self, day: Int) -> List<Standing> {
+  var next = self
+  next.pair()
+  listed = @all(:authorization).filter(i => not @pairs.values().has(i)).map(i => {
+    var last_day = 31
+    while @count(i, last_day) > @window(i) { last_day -= 1 }
+    settlement_days = @count(i, day)
+    fits: [(Bool, due.State); 6] = [
+      (next.pairs.values().has(i), :ready),
+      (@all(:reversal).any(reversal => @precedes(i, reversal)), :reversed),
+      (@has_expired(i, day), :expired),
+      (settlement_days > @window(i), :overdue),
+      (settlement_days == @window(i), :urgent),
+      (true, :open),
+    ]
+
+    (_, state) = fits.first_where(it => it.0) else panic("the last always fits")
+    Standing { authorization: i, settlement_days, last_day: january(last_day), state }
+  })
+
+  listed.sorted_by(it => (it.last_day.day, it.authorization))
 }
 
 fn Event.record(self, id: Str) -> Record {
@@ -190,6 +222,24 @@ test "pairings and verdicts agree with a plain model" (history: History) {
       found = ledger.verdict_on(position)
         .map(it => (Int(it.pairing.authorization), it.settlement_days, it.is_downgraded()))
       expect found == model.verdict(position)
+    }
+  })
+}
+
+test "what's due agrees with a plain model" (history: History, day: Day) {
+  history.play((ledger, model) => {
+    expect due.standings(ledger.book, ledger.networks, january(day)) == model.standings(day)
+  })
+}
+
+test "a clearing is in time just if it's by the last day that was listed" (history: History) {
+  history.play((ledger, _) => {
+    var paired = ledger
+    paired.apply(:pairings(pairing.propose(ledger.book, ledger.networks)))
+    for it in due.standings(ledger.book, ledger.networks, january(1)) {
+      clearing = paired.book.clearing_of.get(it.authorization) else continue
+      is_late = paired.book.records[clearing].date().is_after(it.last_day)
+      expect (paired.verdict_on(clearing)?.reason == :in_window) == not is_late
     }
   })
 }
