@@ -3,6 +3,7 @@ import cli
 import error
 import io
 import system
+import time { Date }
 import server/wal
 import ./command/commands
 import ./command/input { BadLine }
@@ -27,6 +28,7 @@ type Command =
   | import_batch(ledger: Folder, file: cli.File)  // add a batch of records
   | pair(ledger: Folder)                          // pair clearings with their authorizations
   | report(ledger: Folder)                        // print every clearing's verdict, as CSV
+  | due(ledger: Folder, date: Date, DueOptions)   // list what's still to be presented, as CSV
   | explain(ledger: Folder, id: Text)             // say why a clearing got its verdict
   | status(ledger: Folder)                        // list the networks and batches
 
@@ -63,6 +65,10 @@ ExpiryOption is FromText {
   }
 }
 
+data DueOptions {
+  all: Bool,  // list those that are ready to pair, reversed or expired too
+}
+
 const refused: u8 = 1
 const disk_failed: u8 = 3
 
@@ -82,6 +88,7 @@ fn run(command: Command) -> Screened {
     :import_batch(ledger, file) => commands.import_batch(ledger.path(), file.path(), file.text())
     :pair(ledger) => commands.pair(ledger.path())
     :report(ledger) => commands.report(ledger.path())
+    :due(ledger, date, options) => commands.due(ledger.path(), date, options.all)
     :explain(ledger, id) => commands.explain(ledger.path(), id)
     :status(ledger) => commands.status(ledger.path())
   }

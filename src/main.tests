@@ -230,6 +230,9 @@ test "a card number isn't shown, wherever it's typed" with scenarios {
     for command in [
       "import books from-{number}",
       "import books later",
+      "due books 2027-01-20 --all",
+      "due books {number}",
+      "calendar books visa holidays --window 2 --expiry x{number}",
       "pair books",
       "report books",
       "explain books c1",
@@ -271,6 +274,7 @@ test "nor is one that's grouped by any mark, or that the ledger doesn't know" wi
     commands: List<List<Text>> = [
       ["calendar", "books", typed, "holidays", "--window", groups.join("")],
       ["import", "books", "odd"],
+      ["due", "books", "2027-01-20", "--all"],
       ["explain", "books", typed],
       ["pair", "books"],
       ["explain", "books", typed],
@@ -806,11 +810,89 @@ test "a missed clearing doesn't downgrade the next, and the pairing stays" with 
   })
 }
 
+const due_header =
+  "authorization,network,reference,authorized,settlement_days,window,last_day,state\n"
+
+test "with --all, every unpaired authorization is listed, and nothing is saved" with scenarios {
+  with_expiry(() => {
+    before = output_of("status books")
+    expect output_of("due books 2027-01-20 --all") == due_header + """
+      g1,visa,gym,2026-12-14,26,2,2026-12-16,expired
+      h1,visa,hotel,2026-12-21,21,2,2026-12-23,expired
+      h2,visa,hotel,2027-01-04,11,2,2027-01-06,ready
+      v1,visa,order-6,2027-01-11,6,2,2027-01-13,reversed
+      s1,visa,split,2027-01-12,5,2,2027-01-14,ready
+      a5,visa,order-5,2027-01-12,5,2,2027-01-14,expired
+      a4,visa,order-4,2027-01-13,4,2,2027-01-18,overdue
+      g2,visa,gym,2027-01-14,3,2,2027-01-19,ready
+      s2,visa,split,2027-01-18,2,2,2027-01-20,urgent
+      a3,visa,ref ****************,2027-01-19,1,2,2027-01-21,open
+      v2,visa,order-6,2027-01-19,1,2,2027-01-21,open
+      a2,visa,order-2,2027-01-20,0,2,2027-01-24,open
+      v3,visa,order-7,2027-01-20,0,2,2027-01-24,reversed
+      a1,visa,order-1,2027-01-21,0,2,2027-01-25,open
+
+      """
+    expect output_of("status books") == before
+  })
+}
+
+test "without it, only those to chase are listed, by the current calendar" with scenarios {
+  with_expiry(() => {
+    if each(true, false) { _ = output_of("pair books") }
+    write_file("more", "2027-01-18\n2027-01-21\n")
+    expect output_of("calendar books visa more --window 2 --replace")
+      == "network visa: window of 2 settlement days, 2 holidays, expiry after 7 days\n"
+    expect output_of("due books 2027-01-20") == due_header + """
+      a4,visa,order-4,2027-01-13,4,2,2027-01-18,overdue
+      s2,visa,split,2027-01-18,2,2,2027-01-21,urgent
+      a3,visa,ref ****************,2027-01-19,1,2,2027-01-24,open
+      v2,visa,order-6,2027-01-19,1,2,2027-01-24,open
+      a1,visa,order-1,2027-01-21,0,2,2027-01-25,open
+      a2,visa,order-2,2027-01-20,0,2,2027-01-25,open
+
+      """
+  })
+}
+
+test "due needs a date and a ledger, but no rows" with scenarios {
+  with_ledger(() => {
+    expect output_of("due books 2027-01-20 --all") == due_header
+    for date in ["", "--all", "2027-02-30", "2027-1-20", "today"] {
+      expect run_command("due books {date}").exit_code == 2
+    }
+
+    expect run_command("due nowhere 2027-01-20")
+      == failure(3, "there's no ledger in that folder. Loading a calendar starts one")
+  })
+}
+
+test "due quotes and hides as report does, and goes by each network's own terms" with scenarios {
+  with_ledger(() => {
+    _ = output_of("calendar books amex holidays --window 5555555555554444")
+    write_file(
+      "odd",
+      header + """
+        authorization,a774111111111111111777,amex,4111111111111111,r,2027-01-15,09:00
+        authorization,a2,visa,4111111111111111,"=A1,\n2",2027-01-15,09:00
+
+        """,
+    )
+    _ = output_of("import books odd")
+    expect output_of("due books 2027-01-20") == due_header + """
+      "a2","visa","'=A1,\n2","2027-01-15","2","2","2027-01-20","urgent"
+      "a*********************","amex","r","2027-01-15","2","'****************","9999-12-31","open"
+
+      """
+  })
+}
+
 table Concurrent | arguments: Str {
   import_batch   | "import books later"
   pair           | "pair books"
   calendar       | "calendar books visa holidays --window 1"
   report         | "report books"
+  due            | "due books 2027-01-20 --all"
 }
 
 test "two commands at once act as if one ran after the other" (

@@ -55,6 +55,7 @@ COMMANDS = [
     "import books {}",
     "pair {}",
     "report {}",
+    "due {} 2027-01-20",
     "explain {} c1",
     "status {}",
 ]

@@ -1,5 +1,6 @@
 // The commands. Each returns what to print, once everything that it describes is safe on disk.
 import io
+import time { Date }
 import /src/storage/journal
 import /src/storage/ledger { Batch, CalendarLoad, Ledger }
 import ./explanation
@@ -88,6 +89,11 @@ pub fn pair(folder: Path) -> Screened {
 pub fn report(folder: Path) -> Screened {
   ledger = journal.read(folder)
   screen_sheet(ledger, reports.verdicts(ledger))
+}
+
+pub fn due(folder: Path, on: Date, lists_all: Bool) -> Screened {
+  ledger = journal.read(folder)
+  screen_sheet(ledger, reports.still_due(ledger, on, lists_all))
 }
 
 pub fn explain(folder: Path, id: Str) -> Screened {

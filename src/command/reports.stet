@@ -2,6 +2,7 @@
 import csv
 import time { Date }
 import /src/matching/book { Book, Position }
+import /src/matching/due { Standing }
 import /src/matching/record { Kind }
 import /src/matching/verdict { Terms, Verdict }
 import /src/storage/ledger { Ledger }
@@ -110,6 +111,45 @@ fn verdict_row(ledger: Ledger, position: Position) -> VerdictRow {
       :reversed(_) => "reversed"
       :late => "late"
     },
+  }
+}
+
+data DueRow {
+  authorization: Str,
+  network: Str,
+  reference: Str,
+  authorized: Date,
+  settlement_days: Int,
+  window: Int,
+  last_day: Date,
+  state: Str,
+}
+
+DueRow is csv.Csv
+
+// A row for each authorization that needs presenting, or else for each that's unpaired.
+pub fn still_due(ledger: Ledger, on: Date, lists_all: Bool) -> Text {
+  var sheet = csv.Writer.for_people(',', line_ending: :lf)
+  sheet.write_header<DueRow>()
+  for standing in due.standings(ledger.book, ledger.networks, on) {
+    if not (lists_all or standing.state.needs_presenting) { continue }
+    sheet.write_record(due_row(ledger, standing)) catch _ { panic("every field fits a cell") }
+  }
+
+  sheet.take_text()
+}
+
+fn due_row(ledger: Ledger, standing: Standing) -> DueRow {
+  authorization = ledger.book.records[standing.authorization]
+  DueRow {
+    authorization: authorization.id,
+    network: authorization.transaction.network,
+    reference: authorization.transaction.reference,
+    authorized: authorization.date(),
+    settlement_days: standing.settlement_days,
+    window: ledger.terms_for(authorization).window,
+    last_day: standing.last_day,
+    state: standing.state.name,
   }
 }
 
