@@ -743,7 +743,7 @@ test "the lack of a verdict is explained" with scenarios {
       ),
       (
         "c5",
-        "There's no verdict, as clearing c5 is unpaired.\nNo authorization before it is open.",
+        "There's no verdict, as clearing c5 is unpaired.\nNo authorization before it is open.\n\n",
       ),
       (
         "a4",
@@ -884,6 +884,29 @@ test "due quotes and hides as report does, and goes by each network's own terms"
       "a*********************","amex","r","2027-01-15","2","'****************","9999-12-31","open"
 
       """
+  })
+}
+
+test "an authorization that's still to be presented is explained with its dates" with scenarios {
+  with_expiry(() => {
+    expect output_of("explain books a4") == """
+      There's no verdict, as authorization a4 is unpaired.
+      No clearing is waiting for it.
+      Its last day to present is 2027-01-18.
+      It expires after 2027-01-20.
+
+      History of order-4 on visa:
+        2027-01-13 09:00:00  authorization a4, from batch 1
+
+      """
+    expect output_of("explain books g1").contains("is 2026-12-16.\nIt expires after 2026-12-21.\n")
+    expect output_of("explain books g2").contains("The next run of pair will pair it.\n\n")
+    expect output_of("explain books v1").contains("No clearing is waiting for it.\n\n")
+
+    _ = output_of("calendar books visa holidays --window 2 --expiry never")
+    expect output_of("explain books a4").contains("Its last day to present is 2027-01-18.\n\n")
+    _ = output_of("calendar books visa holidays --window {1 << 56} --expiry {Int.max_value()}")
+    expect output_of("explain books a4").contains("is 9999-12-31.\nIt expires after 9999-12-31.\n")
   })
 }
 

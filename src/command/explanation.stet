@@ -2,7 +2,7 @@
 import time { Date }
 import /src/matching/book { Book, Position }
 import /src/matching/pairing
-import /src/matching/verdict { Verdict }
+import /src/matching/verdict { Terms, Verdict }
 import /src/storage/ledger { Ledger }
 import ./reports { outcome, settlement_days }
 import ./screening { Line }
@@ -77,7 +77,22 @@ fn no_verdict(ledger: Ledger, position: Position) -> List<Line> {
     "No clearing is waiting for it."
   }
 
-  [["There's no verdict, as {record.kind} ", record.id, " is unpaired."], [why]]
+  var lines: List<Line> = [
+    ["There's no verdict, as {record.kind} ", record.id, " is unpaired."],
+    [why],
+  ]
+  if record.kind is :authorization and not is_ready and not ledger.book.is_reversed(position) {
+    lines += deadlines(ledger.terms_for(record), record.date())
+  }
+
+  lines
+}
+
+fn deadlines(terms: Terms, authorized: Date) -> List<Line> {
+  last_day = terms.calendar.last_day(authorized, terms.window)
+  var lines: List<Line> = [["Its last day to present is {last_day}."]]
+  if terms.expiry.last_day(authorized) is some(date) { lines.push(["It expires after {date}."]) }
+  lines
 }
 
 fn history(ledger: Ledger, of: Position) -> List<Line> {
