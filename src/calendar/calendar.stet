@@ -77,6 +77,10 @@ pub fn Calendar.last_day(self, from: Date, window: Size) -> Date {
   // A binary search, so that a huge window takes no longer.
   var low = from.day_number(), high = end_of_time.day_number()
   while low < high {
+    invariant low <= high and days_counted(@holidays, from.day_number(), low) <= window
+    invariant high == end_of_time.day_number()
+      or days_counted(@holidays, from.day_number(), high + 1) > window
+
     middle = (low + high).floor_div(2) + 1
     if @settlement_days(from, Date.from_day_number(middle)) <= window {
       low = middle
@@ -118,6 +122,13 @@ pub proof fn more_holidays_count_less(fewer: [DayNumber], more: [DayNumber], fro
   about days_counted(fewer, from, to), days_counted(more, from, to)
   claim if every day in fewer { more.has(day) } {
     days_counted(more, from, to) <= days_counted(fewer, from, to)
+  }
+}
+
+proof fn later_days_count_more(holidays: [DayNumber], from: Int, earlier: Int, later: Int) {
+  about days_counted(holidays, from, earlier), days_counted(holidays, from, later)
+  claim if earlier <= later {
+    days_counted(holidays, from, earlier) <= days_counted(holidays, from, later)
   }
 }
 

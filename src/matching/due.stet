@@ -1,9 +1,9 @@
 // Says where each unpaired authorization stands on a date, and by when it has to be presented.
 pub module
 
-import time { Date }
+import time { Date, DayNumber }
 import /src/calendar/calendar { days_counted }
-import ./book { Book, Position, is_reversal_after }
+import ./book { Book, Pairing, Position, is_reversal_after, is_reversal_between }
 import ./pairing { is_unpaired }
 import ./record { Record }
 import ./verdict { Terms }
@@ -24,10 +24,30 @@ pub data Standing { authorization: Position, settlement_days: Int, last_day: Dat
 spec fn are_counted(terms: Terms, authorized: Date, on: Date, count: Int, last_day: Date) -> Bool {
   holidays = terms.calendar.holidays
   count == days_counted(holidays, authorized.day_number(), on.day_number())
-    and every day: time.DayNumber {
+    and every day: DayNumber {
       (day <= last_day.day_number())
         == (days_counted(holidays, authorized.day_number(), day) <= terms.window)
     }
+}
+
+// Whether it's counted by its own network's terms, and has the first state that fits.
+spec fn is_true(it: Standing, book: Book, networks: Map<Text, Terms>, on: Date) -> Bool {
+  record = book.records.get(it.authorization) else return false
+  terms = networks.get(record.transaction.network) else return false
+  is_reversed = any position in 0..book.records.size {
+    is_reversal_after(book.records, it.authorization, position)
+  }
+
+  has_expired = terms.expiry is :after(days) and on.day_number() > record.date().day_number() + days
+  is_live = not is_reversed and not has_expired
+  are_counted(terms, record.date(), on, it.settlement_days, it.last_day) and match it.state {
+    :ready => true
+    :reversed => is_reversed
+    :expired => has_expired and not is_reversed
+    :overdue => is_live and it.settlement_days > terms.window
+    :urgent => is_live and it.settlement_days == terms.window
+    :open => is_live and it.settlement_days < terms.window
+  }
 }
 
 pub fn standings(book: Book, networks: Map<Text, Terms>, on: Date) -> List<Standing> {
@@ -44,11 +64,10 @@ pub fn standings(book: Book, networks: Map<Text, Terms>, on: Date) -> List<Stand
     }
   }
 
-  // Each is counted by its own network's terms.
+  claim every it in result { is_true(it, book, networks, on) }
   claim every it in result {
-    book.records.get(it.authorization) is some(record)
-      and networks.get(record.transaction.network) is some(terms)
-      and are_counted(terms, record.date(), on, it.settlement_days, it.last_day)
+    (it.state is :ready)
+      == any next in pairing.propose(book, networks) { next.authorization == it.authorization }
   }
 
   ready = Set.of(pairing.propose(book, networks).map(it => it.authorization))
@@ -56,6 +75,23 @@ pub fn standings(book: Book, networks: Map<Text, Terms>, on: Date) -> List<Stand
   // A network's authorizations of one date share their count and last day, which are slow to find.
   var counted = Map<(Str, Date), (Int, Date)>(), listed = List<Standing>()
   for position, record in book.records {
+    invariant every key, found in counted {
+      networks.get(key.0) is some(terms) and are_counted(terms, key.1, on, found.0, found.1)
+    }
+
+    invariant every it in listed {
+      is_true(it, book, networks, on) and (it.state is :ready) == ready.has(it.authorization)
+    }
+
+    invariant every seen: Position {
+      (seen < position and is_unpaired(book, seen, :authorization))
+        == any it in listed { it.authorization == seen }
+    }
+
+    invariant every later in 0..listed.size {
+      every earlier in 0..later { listed[earlier].authorization < listed[later].authorization }
+    }
+
     if record.kind is not :authorization or book.is_paired(position) { continue }
     terms = networks[record.transaction.network]
     authorized = record.date()
@@ -86,4 +122,25 @@ pub fn standings(book: Book, networks: Map<Text, Terms>, on: Date) -> List<Stand
 
   listed.sort_by_int(it => it.last_day.day_number())
   listed
+}
+
+// A merchant can rely on a listed last day, whatever is imported into the book afterwards.
+pub proof fn last_day_decides_the_verdict(
+  book: Book,
+  networks: Map<Text, Terms>,
+  on: Date,
+  later: Book,
+  made: Pairing,
+) {
+  require book.records.is_prefix_of(later.records)
+  require later.authorization_of.get(made.clearing) == made.authorization
+  require every at in 0..later.records.size { not is_reversal_between(later.records, made, at) }
+
+  clearing = later.records[made.clearing]
+  claim every it in standings(book, networks, on) {
+    if it.authorization == made.authorization {
+      verdict.judge(later, made, networks[clearing.transaction.network]).is_downgraded()
+        == clearing.date().is_after(it.last_day)
+    }
+  }
 }

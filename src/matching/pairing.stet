@@ -208,8 +208,25 @@ spec fn Open.items(self) -> [Position] { @expired + @rest.items() }
 // Takes the earliest that hasn't expired, so that authorizing again can't restart the clock without
 // a reversal. If all have, it takes the latest.
 fn Open.take_for(edit self, book: Book, expiry: Expiry, clearing: Position) -> Position? {
+  proved require are_in_order(book.records, @items())
+  proved require have_expired(book.records, expiry, @expired, clearing)
+  claim are_in_order(book.records, @items())
+  claim have_expired(book.records, expiry, @expired, clearing)
+  claim every position: Position {
+    @items().has(position) == ((old self).items().has(position) and result != position)
+  }
+
+  claim (result is none) == ((old self).items().size == 0)
+  claim if result is some(taken) {
+    (old self).items().has(taken)
+      and every other in @items() { prefers(book.records, expiry, clearing, taken, other) }
+  }
+
   presented = book.records[clearing].date()
   while @rest.pop_front() is some(earliest) {
+    invariant @items() == (old self).items()
+    invariant have_expired(book.records, expiry, @expired, clearing)
+
     if not expiry.has_expired(book.records[earliest].date(), presented) { return earliest }
     @expired.push(earliest)
   }
@@ -255,7 +272,7 @@ fn pair_within(
     }
 
     invariant serves_all(book, expiry, pairings, last)
-    invariant every lapsed in open.expired { is_expired_by(book.records, expiry, lapsed, last) }
+    invariant have_expired(book.records, expiry, open.expired, last)
 
     proof is_next_in_history(book.records, history, transaction, done)
     proof one_more_record(book.records, last, position)

@@ -20,8 +20,12 @@ spec fn lists(
 }
 
 spec fn is_history(records: [Record], history: [Position], transaction: Transaction) -> Bool {
-  lists(records, history, transaction, records.size) and every later in 0..history.size {
-    every earlier in 0..later { precedes(records, history[earlier], history[later]) }
+  lists(records, history, transaction, records.size) and are_in_order(records, history)
+}
+
+spec fn are_in_order(records: [Record], positions: [Position]) -> Bool {
+  every later in 0..positions.size {
+    every earlier in 0..later { precedes(records, positions[earlier], positions[later]) }
   }
 }
 
@@ -48,10 +52,11 @@ spec fn are_open(book: Book, open: [Position], last: Int) -> Bool {
     is_unpaired(book, position, :authorization)
       and is_up_to(book.records, position, last)
       and not is_replaced_by(book.records, position, last)
-  })
-    and every later in 0..open.size {
-      every earlier in 0..later { precedes(book.records, open[earlier], open[later]) }
-    }
+  }) and are_in_order(book.records, open)
+}
+
+spec fn have_expired(records: [Record], expiry: Expiry, positions: [Position], last: Int) -> Bool {
+  every position in positions { is_expired_by(records, expiry, position, last) }
 }
 
 // Each unpaired authorization so far is open, replaced or taken.
@@ -100,4 +105,11 @@ proof fn one_more_record(records: [Record], last: Int, next: Position) {
   }
 
   claim not is_reversed_by(records, next, next) and not is_replaced_by(records, next, next)
+}
+
+proof fn dates_follow_times(records: [Record], first: Int, second: Int) {
+  about precedes(records, first, second)
+  claim if precedes(records, first, second) {
+    records[first].date().day_number() <= records[second].date().day_number()
+  }
 }
