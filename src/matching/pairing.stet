@@ -112,6 +112,11 @@ pub fn propose(book: Book, networks: Map<Text, Terms>) -> List<Pairing> {
     }
   }
 
+  // Which clearings are paired doesn't depend on the networks' terms.
+  claim every clearing: Position {
+    (any pairing in result { pairing.clearing == clearing }) == gets_paired(book, clearing)
+  }
+
   var pairings = List<Pairing>()
   waiting = waiting_histories(book)
   for transaction, history in waiting {
@@ -129,6 +134,11 @@ pub fn propose(book: Book, networks: Map<Text, Terms>) -> List<Pairing> {
       }
     }
 
+    invariant every clearing, record in book.records {
+      (any pairing in pairings { pairing.clearing == clearing })
+        == (not _rest.has(record.transaction) and gets_paired(book, clearing))
+    }
+
     ordered = in_time_order(book, history)
     prove is_history(book.records, ordered, transaction)
     expiry = networks[transaction.network].expiry
@@ -137,6 +147,15 @@ pub fn propose(book: Book, networks: Map<Text, Terms>) -> List<Pairing> {
 
   pairings.sort_by_int(pairing => pairing.clearing)
   pairings
+}
+
+// Expiry never costs a clearing its pairing: any two sets of terms pair the same clearings.
+pub proof fn expiry_costs_no_pairing(book: Book, one: Map<Text, Terms>, other: Map<Text, Terms>) {
+  claim if propose(book, one) returns first and propose(book, other) returns second {
+    every pairing in first {
+      any same in second { same.clearing == pairing.clearing }
+    }
+  }
 }
 
 // The records of each transaction that has an unpaired clearing.
@@ -217,6 +236,8 @@ fn Open.take_for(edit self, book: Book, expiry: Expiry, clearing: Position) -> P
   }
 
   claim (result is none) == ((old self).items().size == 0)
+  claim every position in @items() { (old self).items().has(position) }
+  claim @items().size == max((old self).items().size - 1, 0)
   claim if result is some(taken) {
     (old self).items().has(taken)
       and every other in @items() { prefers(book.records, expiry, clearing, taken, other) }
@@ -242,6 +263,10 @@ fn pair_within(
 ) -> List<Pairing> {
   proved require is_history(book.records, history, transaction)
   claim are_distinct(result)
+  claim every clearing in history {
+    (any pairing in result { pairing.clearing == clearing }) == gets_paired(book, clearing)
+  }
+
   claim every pairing in result {
     may_take(book, pairing.clearing, pairing.authorization)
       and book.records[pairing.clearing].transaction == transaction
@@ -256,6 +281,7 @@ fn pair_within(
 
   var pairings = List<Pairing>(), open = Open {}, is_reversed = false
   spec var last = -1
+  proof this_history_decides(book, history, transaction)
   for done, position in history {
     invariant last == if done == 0 { -1 } else { history[done - 1] }
     invariant are_open(book, open.items(), last)
@@ -273,6 +299,10 @@ fn pair_within(
 
     invariant serves_all(book, expiry, pairings, last)
     invariant have_expired(book.records, expiry, open.expired, last)
+    invariant (open.items().size, is_reversed) == open_after(book, history, done)
+    invariant every at in 0..done {
+      (any pairing in pairings { pairing.clearing == history[at] }) == finds_open(book, history, at)
+    }
 
     proof is_next_in_history(book.records, history, transaction, done)
     proof one_more_record(book.records, last, position)
@@ -283,7 +313,10 @@ fn pair_within(
         // A re-authorization replaces all that was reversed.
         if is_reversed { open = Open {} }
         is_reversed = false
-        if not book.is_paired(position) { open.rest.push_back(position) }
+        if book.is_paired(position) { continue }
+        spec earlier = open.items()
+        open.rest.push_back(position)
+        prove open.items() == earlier + [position]
       }
       :clearing => {
         if book.is_paired(position) { continue }

@@ -78,6 +78,75 @@ spec fn serves_all(book: Book, expiry: Expiry, pairings: [Pairing], last: Int) -
   }
 }
 
+// How many authorizations are open after the first `done` records, and whether they're reversed.
+// Neither depends on which ones the clearings took.
+spec fn open_after(book: Book, history: [Position], done: Int) -> (Int, Bool) {
+  decreases max(done, 0)
+
+  position = history.get(done - 1) else return (0, false)
+  record = book.records.get(position) else return (0, false)
+  (count, is_reversed) = open_after(book, history, done - 1)
+  unpaired = Int(is_unpaired(book, position, record.kind))
+  match record.kind {
+    :reversal => (count, true)
+    :authorization => (if is_reversed { unpaired } else { count + unpaired }, false)
+    :clearing => (max(count - unpaired, 0), is_reversed)
+  }
+}
+
+spec fn finds_open(book: Book, history: [Position], at: Int) -> Bool {
+  history.get(at) is some(position)
+    and is_unpaired(book, position, :clearing)
+    and open_after(book, history, at).0 > 0
+}
+
+// Whether this is an unpaired clearing that finds an authorization open in its transaction's
+// history.
+spec fn gets_paired(book: Book, clearing: Position) -> Bool {
+  is_unpaired(book, clearing, :clearing) and any history: List<Position> {
+    is_history(book.records, history, book.records[clearing].transaction)
+      and any at, position in history { position == clearing and finds_open(book, history, at) }
+  }
+}
+
+proof fn this_history_decides(book: Book, history: [Position], transaction: Transaction) {
+  require is_history(book.records, history, transaction)
+
+  claim every at, position in history {
+    gets_paired(book, position) == finds_open(book, history, at)
+  }
+
+  prove every other: List<Position> {
+    if is_history(book.records, other, transaction) { other == history }
+  } by {
+    if is_history(book.records, other, transaction) {
+      histories_agree(book.records, history, other, transaction, history.size)
+      histories_agree(book.records, other, history, transaction, other.size)
+    }
+  }
+}
+
+proof fn histories_agree(
+  records: [Record],
+  one: [Position],
+  other: [Position],
+  transaction: Transaction,
+  done: Int,
+) {
+  require is_history(records, one, transaction), is_history(records, other, transaction)
+  require 0 <= done <= one.size
+
+  claim done <= other.size and every at in 0..done { one[at] == other[at] }
+  decreases done
+
+  if done > 0 {
+    histories_agree(records, one, other, transaction, done - 1)
+    prove other.has(one[done - 1])
+    prove done <= other.size
+    prove one.has(other[done - 1])
+  }
+}
+
 proof fn is_next_in_history(
   records: [Record],
   history: [Position],
