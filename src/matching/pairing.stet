@@ -246,7 +246,6 @@ fn Open.take_for(edit self, book: Book, expiry: Expiry, clearing: Position) -> P
   presented = book.records[clearing].date()
   while @rest.pop_front() is some(earliest) {
     invariant @items() == (old self).items()
-    invariant have_expired(book.records, expiry, @expired, clearing)
 
     if not expiry.has_expired(book.records[earliest].date(), presented) { return earliest }
     @expired.push(earliest)

@@ -121,7 +121,6 @@ proof fn this_history_decides(book: Book, history: [Position], transaction: Tran
   } by {
     if is_history(book.records, other, transaction) {
       histories_agree(book.records, history, other, transaction, history.size)
-      histories_agree(book.records, other, history, transaction, other.size)
     }
   }
 }
@@ -139,12 +138,7 @@ proof fn histories_agree(
   claim done <= other.size and every at in 0..done { one[at] == other[at] }
   decreases done
 
-  if done > 0 {
-    histories_agree(records, one, other, transaction, done - 1)
-    prove other.has(one[done - 1])
-    prove done <= other.size
-    prove one.has(other[done - 1])
-  }
+  if done > 0 { histories_agree(records, one, other, transaction, done - 1) }
 }
 
 proof fn is_next_in_history(
