@@ -1,5 +1,5 @@
 #!/usr/bin/env python3
-# Lists and pairs two million records of one transaction, half of whose authorizations have expired.
+# Lists and pairs two million records of one transaction, whose oldest authorizations have expired.
 # Neither that nor a huge window may slow a command down.
 import os
 import subprocess
@@ -21,7 +21,8 @@ def load_calendar(window):
 
 with open("batch.csv", "w") as file:
     file.write("kind,id,network,card,reference,date,time\n")
-    for kind, day in [("authorization", 4), ("authorization", 19), ("clearing", 20), ("authorization", 21)]:
+    for day in [4, 19, 20, 21]:
+        kind = "clearing" if day == 20 else "authorization"
         for order in range(ORDERS):
             file.write(f"{kind},d{day}-{order},visa,4111111111111111,N/A,2027-01-{day:02},09:00\n")
 
