@@ -11,6 +11,11 @@ Build it with `stet release -o out/clearing`. Then:
     network visa: window of 2 settlement days, 2 holidays
     $ out/clearing import data examples/batch.csv
     imported 6 new records, and had 0 already
+    $ out/clearing due data 2027-01-21 --all
+    authorization,network,reference,authorized,settlement_days,window,last_day,state
+    a1,visa,order-1,2027-01-15,3,2,2027-01-20,reversed
+    a2,visa,order-2,2027-01-15,3,2,2027-01-20,ready
+    a3,visa,order-1,2027-01-19,2,2,2027-01-21,ready
     $ out/clearing pair data
     made 2 new pairings
     2 pairings in all, with 0 clearings and 1 authorization unpaired
@@ -40,25 +45,47 @@ for a wrong command line, and 3 if a file or the ledger can't be read or written
 - **Calendars.** Load a network's calendar before its batches. Loading another sets the window and
   adds its holidays, or with `--replace`, takes the place of the earlier ones. Its last line needn't
   end.
+- **Expiry.** With `calendar --expiry DAYS`, a network's authorization has expired on any date more
+  than DAYS calendar days after its own. `--expiry never` turns that off, as it is at first. A load
+  without the option keeps the network's expiry, even with `--replace`.
 - **Batches** are CSV, with the columns of [examples/batch.csv](examples/batch.csv) in any order.
   Dates and times are by the network's clock, and an id is unique across the ledger. One bad line
   refuses the whole batch. A record that the ledger already has is skipped. The last line must end
   in a line feed, or the file is refused, since it may be cut short. A file that's cut between rows
   is accepted, and is completed by importing it again once it's whole.
 - **Pairing.** Records with the same network, card and reference are one transaction. Each clearing,
-  oldest first, takes the earliest unpaired authorization before it, leaving out any that was
-  reversed and then re-authorized. Pairings are final, so import all that you have before `pair`.
+  oldest first, takes one of the unpaired authorizations before it, leaving out any that was
+  reversed and then re-authorized. It takes the earliest that hasn't expired on the clearing's date,
+  or if all have, the latest. `pair` uses the expiry that's in force when it runs. Pairings are
+  final, so import all that you have before `pair`.
 - **Verdicts.** The count is of the days after the authorization's, up to and including the
   presentment's, without Saturdays, Sundays and holidays. A clearing is qualified if that's within
   the window (`in_window`) or a reversal lies between the two (`reversed`). Otherwise it's
   downgraded (`late`).
+- **What's due.** `due LEDGER DATE` lists unpaired authorizations by their networks' current terms,
+  and saves nothing. All records count, whatever their dates. `settlement_days` is what a clearing
+  on DATE would count, or 0 if the authorization is later. `last_day` is the latest date on which
+  one would be within the window, and may be a weekend day or a holiday. Rows go by that, and then
+  by order of import. `explain` gives it too, and the last date before the authorization expires,
+  unless it's `ready` or `reversed`. A date past 9999-12-31 is taken as that date. `state` is the
+  first of these that fits, and the first three are listed only with `--all`:
+
+  | State | When |
+  |-|-|
+  | `ready` | the next `pair` would pair it |
+  | `reversed` | a reversal of its transaction follows it |
+  | `expired` | it has expired on DATE |
+  | `overdue` | the count exceeds the window |
+  | `urgent` | the count equals the window |
+  | `open` | otherwise |
+
 - **Card numbers.** The card column is saved only as SHA-256 fingerprints. That isn't encryption,
   and a card that's typed anywhere else is saved as it came, so keep the ledger's folder private, as
-  it's made. An id, a reference, a name or a window has all its digits printed as stars if one of
-  the ledger's cards is among them, whatever its form. Any other number is starred only if some of
-  its whole groups of digits, in a row, pass the Luhn check and have one of the usual forms below.
-  Anything but a letter from A to Z may separate the groups. In an error message, every number of 12
-  or more digits is starred out.
+  it's made. An id, a reference, a name, a window or an expiry has all its digits printed as stars
+  if one of the ledger's cards is among them, whatever its form. Any other number is starred only if
+  some of its whole groups of digits, in a row, pass the Luhn check and have one of the usual forms
+  below. Anything but a letter from A to Z may separate the groups. In an error message, every
+  number of 12 or more digits is starred out.
 
 | Digits | Begins with |
 |-|-|
@@ -73,8 +100,9 @@ for a wrong command line, and 3 if a file or the ledger can't be read or written
 - A reversal with no re-authorization excuses any delay. Such a verdict has the reason `reversed`.
 - Pairings stay final, even if a reversal arrives after `pair`, and the order of import breaks a
   tie. So list a reversal before a re-authorization that has the same time.
-- Authorizations don't expire. If a monthly charge keeps its reference, one missed clearing makes
-  each later one pair with the month before.
+- With no expiry, if a monthly charge keeps its reference, one missed clearing makes each later one
+  pair with the month before. With one, a very late clearing may take a newer charge's
+  authorization.
 - Verdicts aren't frozen. A holiday, a window or a reversal that's loaded later can change one.
 - A record can't be corrected or removed once it's imported.
 - The journal is the store and not a log, so ids, references and names are saved as they came, even
@@ -86,22 +114,27 @@ for a wrong command line, and 3 if a file or the ledger can't be read or written
   in an error message.
 - Each command reads the whole ledger into memory. For a million records, that takes about half a
   second and 600 MB. `report` takes about a second, or up to three if ids or references have 12 or
-  more digits, since each has to be searched for cards.
+  more digits, since each has to be searched for cards. `due` takes about as long for each row.
 
 ## What's proved, and what's tested
 
 Proved:
 - **Days.** The count of settlement days equals a count made one day at a time, and a record's date
   changes at midnight. Adding a holiday never increases a count, and nor does loading a calendar
-  without `--replace`. Loading sets just that network's window and holidays. The holidays that
-  `explain` is given to list are exactly those that the count left out.
+  without `--replace`. Loading sets just that network's window, holidays and expiry, and keeps the
+  expiry if it has none to set. The holidays that `explain` is given to list are exactly those that
+  the count left out.
 - **Verdicts.** Every paired clearing gets one, by its own network's calendar and window. It's
   downgraded exactly when the count exceeds the window and no reversal lies between authorization
   and presentment. Its row for `report` has that verdict, count and window.
 - **Pairing.** A clearing has at most one authorization, and an authorization at most one clearing.
   They're of the same transaction, and the authorization isn't the later one. The pairings that are
   proposed follow the rule above, and leave no clearing waiting beside an authorization that it
-  could take.
+  could take. The same clearings are paired with any expiry as with none.
+- **What's due.** The list that `due` is given to print has every unpaired authorization exactly
+  once, in the order above, with the right count, last day and state. While the network's terms stay
+  the same and no reversal lies between them, a clearing that pairs with one is qualified exactly
+  when it's dated on or before that last day.
 - **The ledger in memory.** A batch that's accepted is added whole, and a list of pairings adds just
   those. Nothing changes an earlier record, pairing or batch. A row of a file is skipped only if the
   ledger has that very record. No command makes an entry that the ledger then refuses.
@@ -111,8 +144,8 @@ Proved:
 - **Hiding.** Screening a piece of output stars every digit of the cards that it's screened for, and
   of any valid card number of a usual form that's written in whole groups. A piece with neither
   keeps all its digits. A screened message has no number of 12 or more digits left. See
-  [Limits](#limits) for the cards that this leaves out. Outside `report`, no value can add a line to
-  a command's result.
+  [Limits](#limits) for the cards that this leaves out. Outside `report` and `due`, no value can add
+  a line to a command's result.
 
 These are about calls that return, and rely on the claims of Stet's libraries. None is about the
 disk: that a synced entry survives, and that a torn one is dropped, is up to the log.
@@ -122,8 +155,10 @@ Only tested:
   The tests simulate kills, power cuts, failing disks and overlapping commands, and kill the built
   program as it works through 400,000 records.
 - That each command hands the journal the entry that was worked out for it, and that replay rebuilds
-  the same ledger. Pairings and verdicts are also compared with a plain model, over generated
-  histories.
+  the same ledger. Pairings, verdicts and what's due are also compared with a plain model, over
+  generated histories.
+- Which of its list's rows `due` prints, with and without `--all`, and what `explain` says of an
+  authorization's last day and expiry.
 - That output is cut into the right pieces and screened for all the ledger's cards, that every
   message is screened, that digits other than ASCII's are found, and that a fingerprint is the
   card's SHA-256. Once the card column has been parsed it's sealed, so the compiler lets only the
@@ -132,4 +167,4 @@ Only tested:
   every first two digits, and that a ledger's path is refused for a valid number of any form.
 - That importing any beginning of a batch file, and then all of it, leaves the same records as
   importing it once. The tests cut files at every byte.
-- Reading the files and their dates, and wording and laying out the reports.
+- Reading the options, the files and their dates, and wording and laying out the reports.
