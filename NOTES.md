@@ -31,7 +31,7 @@ None.
 - A pairing stays even if a better authorization is imported later, or the expiry changes.
 - `--expiry` reads its number as `--window` does, so `+7` and `007` are 7. One that's too large for
   a signed 64-bit integer exits 2.
-- With a window of 0, an authorization that's later than `due`'s date is `urgent`, as its count is 0.
+- With a window of 0, an authorization that's later than `due`'s date is `urgent`, and not `open`.
 - A reversal at the very time of presentment lies between authorization and presentment.
 - Amounts play no part in pairing. A batch's other columns are ignored, and aren't saved. But all of
   the file must be UTF-8, and no two columns may have the same name.
