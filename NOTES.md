@@ -1,7 +1,9 @@
 # Notes
 
 ## Open questions
-None.
+- The ticket for `--json` says that no character of a value is replaced, and that `window` is a
+  number. Rule 6 outranks it, so cards are starred there just as in the CSV. A starred value won't
+  join to the owner's files, and a window that's a card number is a string of stars. Is that right?
 
 ## Rules that must always hold
 1. Adding a holiday never increases the number of settlement days between two dates.
@@ -23,6 +25,9 @@ None.
 10. `due --all` lists every unpaired authorization exactly once.
 11. Expiry never costs a clearing its pairing: a run of `pair` pairs the same clearings as it would
     with no expiry, and moves no earlier pairing.
+12. With `--json`, a command gives the same rows as without it, in the same order, with the same
+    dates, counts, verdicts and states.
+13. With `--json`, each line is one valid JSON object, whatever was imported.
 
 ## Other rules
 - A reversal applies to every earlier authorization of its transaction.
@@ -46,10 +51,15 @@ None.
 - A ledger's path is refused if it has a valid card number of any form in whole groups of digits,
   since the runtime may print that path unscreened. Such a folder can still be used from inside it,
   as `.`.
-- A control character in a value is printed as U+FFFD. So is a line break, except in `report` and
-  `due`, which quote the cell.
-- `report` and `due` put a ' before a cell that a spreadsheet would run as a formula or change as a
-  number.
+- Without `--json`, a control character in a value is printed as U+FFFD. So is a line break, except
+  in `report` and `due`, which quote the cell.
+- In CSV, `report` and `due` put a ' before a cell that a spreadsheet would run as a formula or
+  change as a number.
+- `--json` escapes all the characters that would otherwise be printed as U+FFFD. Those include DEL,
+  U+0080 to U+009F, the line and paragraph separators, and marks that change the direction of text.
+- With `--json`, cards are sought in a value as it reads back, so the letters and digits of an
+  escape neither split a card nor make one up.
+- In a value that has a card starred, any digits of other scripts that are left are printed as ASCII.
 - Commands on one ledger wait for each other. Even those that only read need to write in its folder,
   and after a crash or a failed write they need room there for a copy of the journal.
 - A damaged journal stops every command. But damage to the last entry, if the last command
