@@ -1,5 +1,6 @@
 // Keeps card numbers out of what's printed. The card column never gets this far, but a number can
 // turn up anywhere that people type: in a reference, an id, a file's name or an argument.
+import json
 import printf
 import system
 import /src/matching/card { Fingerprint }
@@ -47,6 +48,60 @@ pub fn screen_sheet(ledger: Ledger, sheet: Str) -> Screened {
   var text = ""
   for line in as_text(shown).lines() { add_line(edit text, line) }
   Screened { text }
+}
+
+// Like `screen`, for objects that `json.encode` wrote, in which each member's value is a piece.
+// None may be a list or another object.
+pub fn screen_json(ledger: Ledger, objects: [Text]) -> Screened {
+  cards = cards_in(ledger)
+  var text = ""
+  for object in objects { add_json_line(edit text, screen_object(object, cards)) }
+  Screened { text }
+}
+
+fn screen_object(object: Str, cards: Set<Fingerprint>) -> Text {
+  var shown = "", copied = 0, start = 0, is_quoted = false, is_escaped = false
+  for at, byte in object.bytes {
+    if is_escaped {
+      is_escaped = false
+    } else if byte == '\\' {
+      is_escaped = true
+    } else if byte == '"' {
+      is_quoted = not is_quoted
+    } else if not is_quoted and byte == ':' {
+      start = at + 1
+    } else if not is_quoted and byte is ',' | '}' {
+      starred = starred_value(object[start..at], cards) else continue
+      shown.add(object[copied..start])
+      json.quote_into(edit shown, starred)
+      copied = at
+    }
+  }
+
+  shown.add(object[copied..])
+  shown
+}
+
+// Returns none unless the JSON value has a card. A string is searched as it reads back, since the
+// letter in an escape such as \t would split a card. A number that's starred becomes a string.
+fn starred_value(written: Str, cards: Set<Fingerprint>) -> Text? {
+  value = json.unquote(written) else written
+  var shown = List<u8>()
+  add_piece(edit shown, value, (edit it) => card.hide_cards(edit it, cards))
+  if shown == value.bytes { none } else { as_text(shown) }
+}
+
+// JSON allows some characters in a string that could control a terminal or be read as a line break.
+fn add_json_line(edit text: Text, object: Str) {
+  for char in object.chars {
+    if char.is_unsafe_to_print() {
+      for unit in "{char}".to_utf16() { text.add("\\u{Int(unit).hex(4)}") }
+    } else {
+      text.push_char(char)
+    }
+  }
+
+  text.push('\n')
 }
 
 fn cards_in(ledger: Ledger) -> Set<Fingerprint> {
