@@ -7,6 +7,7 @@ import time { Date }
 import server/wal
 import ./command/commands
 import ./command/input { BadLine }
+import ./command/listing { Format }
 import ./command/screening { Screened, ScreenedLog }
 import ./matching/card
 import ./matching/expiry { Days, Expiry }
@@ -27,7 +28,7 @@ type Command =
   | calendar(ledger: Folder, network: Network, file: cli.File, CalendarOptions)
   | import_batch(ledger: Folder, file: cli.File)  // add a batch of records
   | pair(ledger: Folder)                          // pair clearings with their authorizations
-  | report(ledger: Folder)                        // print every clearing's verdict, as CSV
+  | report(ledger: Folder, ReportOptions)         // print every clearing's verdict, as CSV
   | due(ledger: Folder, date: Date, DueOptions)   // list what's still to be presented, as CSV
   | explain(ledger: Folder, id: Text)             // say why a clearing got its verdict
   | status(ledger: Folder)                        // list the networks and batches
@@ -65,8 +66,17 @@ ExpiryOption is FromText {
   }
 }
 
+data ReportOptions {
+  json: Bool,  // print each row as a line of JSON, for other programs
+}
+
 data DueOptions {
-  all: Bool,  // list those that are ready to pair, reversed or expired too
+  all: Bool,   // list those that are ready to pair, reversed or expired too
+  json: Bool,  // print each row as a line of JSON, for other programs
+}
+
+fn format(is_json: Bool) -> Format {
+  if is_json { :json } else { :csv }
 }
 
 const refused: u8 = 1
@@ -87,8 +97,9 @@ fn run(command: Command) -> Screened {
     )
     :import_batch(ledger, file) => commands.import_batch(ledger.path(), file.path(), file.text())
     :pair(ledger) => commands.pair(ledger.path())
-    :report(ledger) => commands.report(ledger.path())
-    :due(ledger, date, options) => commands.due(ledger.path(), date, options.all)
+    :report(ledger, options) => commands.report(ledger.path(), format(options.json))
+    :due(ledger, date, options) =>
+      commands.due(ledger.path(), date, options.all, format(options.json))
     :explain(ledger, id) => commands.explain(ledger.path(), id)
     :status(ledger) => commands.status(ledger.path())
   }

@@ -910,6 +910,89 @@ test "an authorization that's still to be presented is explained with its dates"
   })
 }
 
+const awkward = header + """
+  authorization,000123,visa,4111111111111111,701100000002,2027-01-15,10:00:00
+  clearing,000456,visa,4111111111111111,701100000002,2027-01-20,18:00:00
+  authorization,a2,visa,5555555555554444,=SUM(A1),2027-01-14,09:00:00
+  clearing,+c2,visa,5555555555554444,=SUM(A1),2027-01-20,18:00:00
+  clearing,c3,visa,4111111111111111,"Café ""Nord"", C:\\till",2027-01-20,18:00:00
+  authorization,0005,visa,4111111111111111, 0042 ,2027-01-20,12:00:00
+  authorization,a4,visa,5555555555554444,"row\t7\nseat 2",2027-01-19,11:00:00
+  authorization,a6,visa,4111111111111111,'0042,2027-01-04,08:00:00
+
+  """
+
+fn with_awkward_values(scene: fn()) {
+  with_ledger(() => {
+    _ = output_of("calendar books visa holidays --window 2 --expiry 7")
+    write_file("awkward", awkward)
+    expect output_of("import books awkward") == "imported 8 new records, and had 0 already\n"
+    expect output_of("pair books")
+      == "made 2 new pairings\n2 pairings in all, with 1 clearing and 3 authorizations unpaired\n"
+    scene()
+  })
+}
+
+fn as_lines(objects: [Str]) -> Text { objects.map(object => "{object}\n").join("") }
+
+test "report's JSON has values as they were imported, and its CSV guards them" with scenarios {
+  with_awkward_values(() => {
+    expect output_of("report books --json") == as_lines([
+      `{"clearing":"000456","network":"visa","reference":"701100000002","presented":"2027-01-20","authorization":"000123","authorized":"2027-01-15","settlement_days":2,"window":2,"verdict":"qualified","reason":"in_window"}`,
+      `{"clearing":"+c2","network":"visa","reference":"=SUM(A1)","presented":"2027-01-20","authorization":"a2","authorized":"2027-01-14","settlement_days":3,"window":2,"verdict":"downgraded","reason":"late"}`,
+      `{"clearing":"c3","network":"visa","reference":"Café \"Nord\", C:\\till","presented":"2027-01-20","authorization":null,"authorized":null,"settlement_days":null,"window":null,"verdict":"unpaired","reason":null}`,
+    ])
+    expect output_of("report books") == """
+      clearing,network,reference,presented,authorization,authorized,settlement_days,window,verdict,reason
+      "'000456","visa","'701100000002","2027-01-20","'000123","2027-01-15","2","2","qualified","in_window"
+      "'+c2","visa","'=SUM(A1)","2027-01-20","a2","2027-01-14","3","2","downgraded","late"
+      c3,visa,"Café ""Nord"", C:\\till",2027-01-20,,,,,unpaired,
+
+      """
+  })
+}
+
+test "due gives JSON with or without --all" with scenarios {
+  with_awkward_values(() => {
+    expired = as_lines([
+      `{"authorization":"a6","network":"visa","reference":"'0042","authorized":"2027-01-04","settlement_days":12,"window":2,"last_day":"2027-01-06","state":"expired"}`,
+    ])
+    to_chase = as_lines([
+      `{"authorization":"a4","network":"visa","reference":"row\t7\nseat 2","authorized":"2027-01-19","settlement_days":2,"window":2,"last_day":"2027-01-21","state":"urgent"}`,
+      `{"authorization":"0005","network":"visa","reference":"0042","authorized":"2027-01-20","settlement_days":1,"window":2,"last_day":"2027-01-24","state":"open"}`,
+    ])
+    expect output_of("due books 2027-01-21 --json") == to_chase
+    expect output_of("due books 2027-01-21 --json --all") == expired + to_chase
+  })
+}
+
+test "with no rows, --json prints nothing, and it changes no error" with scenarios {
+  with_ledger(() => {
+    for command in ["report books", "due books 2027-01-20", "due books 2027-01-20 --all"] {
+      expect output_of("{command} --json") == ""
+    }
+
+    for command in ["report", "report nowhere", "due books today", "due nowhere 2027-01-20"] {
+      expect run_command("{command} --json") == run_command(command)
+    }
+  })
+}
+
+test "the other commands don't take --json" with scenarios {
+  with_batches(() => {
+    for command in [
+      "calendar books visa holidays --window 2",
+      "import books friday",
+      "pair books",
+      "explain books c1",
+      "status books",
+    ] {
+      result = run_command("{command} --json")
+      expect (result.exit_code, result.stdout[..]) == (2, "")
+    }
+  })
+}
+
 table Concurrent | arguments: Str {
   import_batch   | "import books later"
   pair           | "pair books"

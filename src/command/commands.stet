@@ -5,11 +5,12 @@ import /src/storage/journal
 import /src/storage/ledger { Batch, CalendarLoad, Ledger }
 import ./explanation
 import ./input { BadLine, Row }
+import ./listing { Format }
 import /src/matching/expiry { Expiry }
 import /src/matching/pairing
 import /src/matching/record { Record }
 import ./reports
-import ./screening { Screened, screen, screen_sheet }
+import ./screening { Screened, screen }
 
 pub data UnknownId {}
 
@@ -86,14 +87,14 @@ pub fn pair(folder: Path) -> Screened {
   screen(ledger, reports.pair_lines(ledger.book, added))
 }
 
-pub fn report(folder: Path) -> Screened {
+pub fn report(folder: Path, format: Format) -> Screened {
   ledger = journal.read(folder)
-  screen_sheet(ledger, reports.verdicts(ledger))
+  reports.verdicts(ledger, format).screen(ledger)
 }
 
-pub fn due(folder: Path, on: Date, lists_all: Bool) -> Screened {
+pub fn due(folder: Path, on: Date, lists_all: Bool, format: Format) -> Screened {
   ledger = journal.read(folder)
-  screen_sheet(ledger, reports.still_due(ledger, on, lists_all))
+  reports.still_due(ledger, on, lists_all, format).screen(ledger)
 }
 
 pub fn explain(folder: Path, id: Str) -> Screened {

@@ -1,11 +1,13 @@
 // Words what the ledger holds.
 import csv
+import json { Json }
 import time { Date }
 import /src/matching/book { Book, Position }
 import /src/matching/due { Standing }
 import /src/matching/record { Kind }
 import /src/matching/verdict { Terms, Verdict }
 import /src/storage/ledger { Ledger }
+import ./listing { Format, Listing }
 import ./screening { Line }
 
 pub fn network_line(network: Str, terms: Terms) -> Line {
@@ -65,17 +67,17 @@ data VerdictRow {
 }
 
 VerdictRow is csv.Csv
+VerdictRow is Json { writes_null = true }
 
 // A row for each clearing, in the order of import.
-pub fn verdicts(ledger: Ledger) -> Text {
-  var sheet = csv.Writer.for_people(',', line_ending: :lf)
-  sheet.write_header<VerdictRow>()
+pub fn verdicts(ledger: Ledger, format: Format) -> Listing {
+  var rows = listing.start<VerdictRow>(format)
   for position, record in ledger.book.records {
     if record.kind is not :clearing { continue }
-    sheet.write_record(verdict_row(ledger, position)) catch _ { panic("every field fits a cell") }
+    rows.add(verdict_row(ledger, position))
   }
 
-  sheet.take_text()
+  rows
 }
 
 fn verdict_row(ledger: Ledger, position: Position) -> VerdictRow {
@@ -125,18 +127,17 @@ data DueRow {
   state: Str,
 }
 
-DueRow is csv.Csv
+DueRow is csv.Csv, Json
 
 // A row for each authorization that needs presenting, or else for each that's unpaired.
-pub fn still_due(ledger: Ledger, on: Date, lists_all: Bool) -> Text {
-  var sheet = csv.Writer.for_people(',', line_ending: :lf)
-  sheet.write_header<DueRow>()
+pub fn still_due(ledger: Ledger, on: Date, lists_all: Bool, format: Format) -> Listing {
+  var rows = listing.start<DueRow>(format)
   for standing in due.standings(ledger.book, ledger.networks, on) {
     if not (lists_all or standing.state.needs_presenting) { continue }
-    sheet.write_record(due_row(ledger, standing)) catch _ { panic("every field fits a cell") }
+    rows.add(due_row(ledger, standing))
   }
 
-  sheet.take_text()
+  rows
 }
 
 fn due_row(ledger: Ledger, standing: Standing) -> DueRow {
