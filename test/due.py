@@ -34,8 +34,14 @@ assert rows.count("\n") == 1 + 3 * ORDERS
 for ending in ["13,2,2027-01-06,expired", "2,2,2027-01-21,ready", "0,2,2027-01-25,open"]:
     assert rows.count(f",{ending}\n") == ORDERS, ending
 
+objects = run("due", "books", "2027-01-21", "--all", "--json")
+assert objects.count("\n") == 3 * ORDERS
+for state in ["expired", "ready", "open"]:
+    assert objects.count(f',"state":"{state}"}}\n') == ORDERS, state
+
 run("pair", "books")
 assert run("report", "books").count(",2027-01-19,1,2,qualified,in_window\n") == ORDERS
+assert run("report", "books", "--json").count(',"reason":"in_window"}\n') == ORDERS
 
 # A million settlement days are 200,000 weeks.
 for window, last_day in [("1000000", "5860-02-16"), ("99999999999", "9999-12-31")]:

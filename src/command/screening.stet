@@ -85,6 +85,8 @@ fn screen_object(object: Str, cards: Set<Fingerprint>) -> Text {
 // Returns none unless the JSON value has a card. A string is searched as it reads back, since the
 // letter in an escape such as \t would split a card. A number that's starred becomes a string.
 fn starred_value(written: Str, cards: Set<Fingerprint>) -> Text? {
+  // Most values are too short to hold a card, and decoding them all would be slow.
+  if written.is_ascii() and not card.has_enough_digits(written) { return none }
   value = json.unquote(written) else written
   var shown = List<u8>()
   add_piece(edit shown, value, (edit it) => card.hide_cards(edit it, cards))
@@ -93,15 +95,18 @@ fn starred_value(written: Str, cards: Set<Fingerprint>) -> Text? {
 
 // JSON allows some characters in a string that could control a terminal or be read as a line break.
 fn add_json_line(edit text: Text, object: Str) {
-  for char in object.chars {
-    if char.is_unsafe_to_print() {
-      for unit in "{char}".to_utf16() { text.add("\\u{Int(unit).hex(4)}") }
-    } else {
-      text.push_char(char)
-    }
+  if object.bytes.all(byte => byte is ' '..='~') {
+    text.add(object)
+  } else {
+    for char in object.chars { add_json_char(edit text, char) }
   }
 
   text.push('\n')
+}
+
+fn add_json_char(edit text: Text, char: Char) {
+  if not char.is_unsafe_to_print() { return text.push_char(char) }
+  for unit in "{char}".to_utf16() { text.add("\\u{Int(unit).hex(4)}") }
 }
 
 fn cards_in(ledger: Ledger) -> Set<Fingerprint> {

@@ -82,7 +82,7 @@ pub fn hide_cards(edit text: [u8], cards: Set<Fingerprint>) {
   claim shows_whole_card(old text, :usual) or shows_known_card(old text, cards) or text == old text
 
   proof known_cards_show(text, cards)
-  if text.count(byte => byte.is_digit()) < min_digits { return }
+  if not has_enough_digits(text) { return }
 
   // Starring one number may bring together the halves of a known card, so that's sought again.
   if has_known_card(text, cards)
@@ -90,6 +90,9 @@ pub fn hide_cards(edit text: [u8], cards: Set<Fingerprint>) {
     star_digits(edit text)
   }
 }
+
+// A text with fewer digits than the shortest card has nothing to hide.
+pub fn has_enough_digits(text: [u8]) -> Bool { text.count(byte => byte.is_digit()) >= min_digits }
 
 proof fn known_cards_show(text: [u8], cards: Set<Fingerprint>) {
   claim every start: Size, end: Size {
