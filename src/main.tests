@@ -1,5 +1,7 @@
 // These tests run the real main on a simulated machine.
 import bytes
+import csv
+import json
 import server/scenarios {
   CommandResult, check_all_or_nothing, check_concurrent, power_loss, read_file_bytes, run_command,
   write_file,
@@ -8,6 +10,7 @@ import shlex
 import unicode
 import ./matching/book { Pairing }
 import ./matching/card
+import ./matching/record { Kind }
 import ./matching/samples { CardSize, TwoDigits, valid_number }
 import ./storage/ledger { Entry }
 
@@ -231,10 +234,12 @@ test "a card number isn't shown, wherever it's typed" with scenarios {
       "import books from-{number}",
       "import books later",
       "due books 2027-01-20 --all",
+      "due books 2027-01-20 --all --json",
       "due books {number}",
       "calendar books visa holidays --window 2 --expiry x{number}",
       "pair books",
       "report books",
+      "report books --json",
       "explain books c1",
       "explain books c5555-5555-5555-4444",
       "explain books {number}",
@@ -275,10 +280,12 @@ test "nor is one that's grouped by any mark, or that the ledger doesn't know" wi
       ["calendar", "books", typed, "holidays", "--window", groups.join("")],
       ["import", "books", "odd"],
       ["due", "books", "2027-01-20", "--all"],
+      ["due", "books", "2027-01-20", "--all", "--json"],
       ["explain", "books", typed],
       ["pair", "books"],
       ["explain", "books", typed],
       ["report", "books"],
+      ["report", "books", "--json"],
       ["status", "books"],
     ]
 
@@ -325,7 +332,7 @@ test "a card is hidden in any script's digits, and another number is left as it 
   with_ledger(() => {
     write_file("odd", header + "clearing,{other},visa,4111111111111111,{typed},2027-01-20,18:00\n")
     _ = output_of("import books odd")
-    for command in ["report books", "explain books {other}"] {
+    for command in ["report books", "report books --json", "explain books {other}"] {
       expect output_of(command).contains("*".repeat(16)) and output_of(command).contains(other)
     }
 
@@ -352,6 +359,7 @@ test "a card is known to every command, from a record of any kind" with scenario
     for command in [
       "explain books c1",
       "report books",
+      "report books --json",
       "status books",
       "calendar books {typed} holidays --window 2",
     ] {
@@ -434,6 +442,8 @@ test "every result shows all of a value's digits, unless some of its groups are 
     // A row is quoted if a spreadsheet might misread one of its cells.
     expect output_of("report odd").replace("\"", "")
       == output_of("report plain").replace("VALUE", shown)
+    expect output_of("report odd --json")
+      == output_of("report plain --json").replace("VALUE", shown)
   })
 }
 
@@ -990,6 +1000,90 @@ test "the other commands don't take --json" with scenarios {
       result = run_command("{command} --json")
       expect (result.exit_code, result.stdout[..]) == (2, "")
     }
+  })
+}
+
+// The rule that no card is shown outranks the one that a window is a number.
+test "in JSON, a window that's a card is a string of stars" with scenarios {
+  with_batches(() => {
+    _ = output_of("pair books")
+    for (window, shown) in [
+      ("5555555555554444", `"****************"`),
+      ("5555555555554445", "5555555555554445"),
+    ] {
+      _ = output_of("calendar books visa holidays --window {window}")
+      for command in ["report books --json", "due books 2027-01-20 --all --json"] {
+        expect output_of(command).contains(",\"window\":{shown},")
+      }
+    }
+  })
+}
+
+// The keys and values of a line of JSON, as the CSV's header and row would have them.
+fn cells_of(object: Str) -> (List<Text>, List<Text>) {
+  document = json.parse(object)
+  var keys = List<Text>(), cells = List<Text>()
+  for member in document.root().entries() {
+    keys.push(member.name)
+    cells.push(
+      if not member.value.has_value() {
+        ""
+      } else if member.name is "settlement_days" | "window" {
+        "{member.value.int()}"
+      } else {
+        member.value.text(min: 1)
+      }
+    )
+  }
+
+  (keys, cells)
+}
+
+type Day = Int where 10 <= it <= 25
+data Drawn { kind: Kind, is_first_order: Bool, day: Day }
+
+test "JSON has the CSV's columns and rows, in order" (history: List<Drawn>, on: Day)
+    with scenarios {
+  var batch: Text = header
+  for index, it in history {
+    reference = if it.is_first_order { "0042" } else { "ref 5555555555554444" }
+    batch.add("{it.kind.name},0{index},visa,4111111111111111,{reference},2027-01-{it.day},09:00\n")
+  }
+
+  with_expiry(() => {
+    if each(true, false) { _ = output_of("pair books") }
+    write_file("drawn", batch)
+    _ = output_of("import books drawn")
+    if each(true, false) { _ = output_of("pair books") }
+    for command in ["report books", "due books 2027-01-{on}", "due books 2027-01-{on} --all"] {
+      rows = csv.rows(output_of(command), ',')
+      expect output_of("{command} --json").lines().map(object => cells_of(object))
+        == rows[1..].map(row => (rows[0], row.map(cell => csv.unescape_formula(cell))))
+    }
+  })
+}
+
+test "an id, a network and a reference read back from JSON, whatever they hold" (
+  before: Text,
+  after: Text,
+) with scenarios {
+  // Digits are left out, since they might make up a card.
+  value = "<{before}{each("", "\\", "\r\n", "\",\"window\":\}")}{after}>".char_list()
+    .filter(char => unicode.digit_value(char) is none)
+    .map(char => "{char}")
+    .join("")
+  cell = value.replace("\"", "\"\"")
+  network = value.replace("\u{0}", "")  // An argument can't hold that.
+  with_ledger(() => {
+    _ = output_of(shlex.join(["calendar", "books", network, "holidays", "--window", "2"]))
+    rest = "\"{cell.replace("\u{0}", "")}\",4111111111111111,\" {cell} \",2027-01-15,09:00\n"
+    write_file("odd", "{header}authorization,\"a{cell}\",{rest}clearing,\"c{cell}\",{rest}")
+    _ = output_of("import books odd")
+    [due] = output_of("due books 2027-01-15 --all --json").lines() else panic("not one line")
+    expect cells_of(due).1[..3] == ["a{value}", network, value]
+    _ = output_of("pair books")
+    [verdict] = output_of("report books --json").lines() else panic("not one line")
+    expect cells_of(verdict).1[..5] == ["c{value}", network, value, "2027-01-15", "a{value}"]
   })
 }
 
