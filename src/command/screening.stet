@@ -53,9 +53,17 @@ pub fn screen_sheet(ledger: Ledger, sheet: Str) -> Screened {
 // Like `screen`, for objects that `json.encode` wrote, in which each member's value is a piece.
 // None may be a list or another object.
 pub fn screen_json(ledger: Ledger, objects: [Text]) -> Screened {
+  // Each object gets one line, and no other ASCII control character is printed.
+  claim result.text.bytes.count(byte => byte == '\n') == objects.size
+  claim every byte in result.text.bytes { byte == '\n' or (byte >= ' ' and byte != 127) }
+
   cards = cards_in(ledger)
   var text = ""
-  for object in objects { add_json_line(edit text, screen_object(object, cards)) }
+  for object in objects {
+    text.add(escape_control_chars(screen_object(object, cards)))
+    text.push('\n')
+  }
+
   Screened { text }
 }
 
@@ -94,19 +102,20 @@ fn starred_value(written: Str, cards: Set<Fingerprint>) -> Text? {
 }
 
 // JSON allows some characters in a string that could control a terminal or be read as a line break.
-fn add_json_line(edit text: Text, object: Str) {
-  if object.bytes.all(byte => byte is ' '..='~') {
-    text.add(object)
-  } else {
-    for char in object.chars { add_json_char(edit text, char) }
+fn escape_control_chars(take object: Text) -> Text {
+  claim every byte in result.bytes { byte >= ' ' and byte != 127 }
+
+  if object.bytes.all(byte => byte is ' '..='~') { return object }
+  var escaped = ""
+  for char in object.chars {
+    if char.is_unsafe_to_print() {
+      for unit in "{char}".to_utf16() { escaped.add("\\u{Int(unit).hex(4)}") }
+    } else {
+      escaped.push_char(char)
+    }
   }
 
-  text.push('\n')
-}
-
-fn add_json_char(edit text: Text, char: Char) {
-  if not char.is_unsafe_to_print() { return text.push_char(char) }
-  for unit in "{char}".to_utf16() { text.add("\\u{Int(unit).hex(4)}") }
+  escaped
 }
 
 fn cards_in(ledger: Ledger) -> Set<Fingerprint> {
