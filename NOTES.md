@@ -59,7 +59,7 @@
   U+0080 to U+009F, the line and paragraph separators, and marks that change the direction of text.
 - With `--json`, cards are sought in a value as it reads back, so the letters and digits of an
   escape neither split a card nor make one up.
-- In a value that has a card starred, any digits of other scripts that are left are printed as ASCII.
+- In a value that has a card starred, digits of other scripts that are left are printed as ASCII.
 - Commands on one ledger wait for each other. Even those that only read need to write in its folder,
   and after a crash or a failed write they need room there for a copy of the journal.
 - A damaged journal stops every command. But damage to the last entry, if the last command

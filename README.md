@@ -23,6 +23,9 @@ Build it with `stet release -o out/clearing`. Then:
     clearing,network,reference,presented,authorization,authorized,settlement_days,window,verdict,reason
     c1,visa,order-1,2027-01-21,a3,2027-01-19,2,2,qualified,in_window
     c2,visa,order-2,2027-01-21,a2,2027-01-15,3,2,downgraded,late
+    $ out/clearing report data --json
+    {"clearing":"c1","network":"visa","reference":"order-1","presented":"2027-01-21","authorization":"a3","authorized":"2027-01-19","settlement_days":2,"window":2,"verdict":"qualified","reason":"in_window"}
+    {"clearing":"c2","network":"visa","reference":"order-2","presented":"2027-01-21","authorization":"a2","authorized":"2027-01-15","settlement_days":3,"window":2,"verdict":"downgraded","reason":"late"}
     $ out/clearing explain data c2
     Clearing c2 is downgraded.
     It was presented 3 settlement days after authorization a2.
@@ -79,6 +82,13 @@ for a wrong command line, and 3 if a file or the ledger can't be read or written
   | `urgent` | the count equals the window |
   | `open` | otherwise |
 
+- **JSON.** The CSV of `report` and `due` is for spreadsheets, so it may put a ' before a value or
+  replace a character. For other programs, `--json` prints each row as one object on a line, with no
+  header. Its keys are the CSV's columns, in order. `settlement_days` and `window` are numbers, an
+  empty cell is `null`, and all else is a string. An id, a network or a reference reads back as it
+  was imported, without the spaces around it. Control characters are escaped, and letters such as é
+  are written in UTF-8. But card numbers are starred here too, so such a value won't match the
+  original, and a window that's starred is a string.
 - **Card numbers.** The card column is saved only as SHA-256 fingerprints. That isn't encryption,
   and a card that's typed anywhere else is saved as it came, so keep the ledger's folder private, as
   it's made. An id, a reference, a name, a window or an expiry has all its digits printed as stars
@@ -115,6 +125,7 @@ for a wrong command line, and 3 if a file or the ledger can't be read or written
 - Each command reads the whole ledger into memory. For a million records, that takes about half a
   second and 600 MB. `report` takes about a second, or up to three if ids or references have 12 or
   more digits, since each has to be searched for cards. `due` takes about as long for each row.
+  `--json` adds up to a third to the time, and about 250 MB for each million rows.
 
 ## What's proved, and what's tested
 
@@ -144,8 +155,9 @@ Proved:
 - **Hiding.** Screening a piece of output stars every digit of the cards that it's screened for, and
   of any valid card number of a usual form that's written in whole groups. A piece with neither
   keeps all its digits. A screened message has no number of 12 or more digits left. See
-  [Limits](#limits) for the cards that this leaves out. Outside `report` and `due`, no value can add
-  a line to a command's result.
+  [Limits](#limits) for the cards that this leaves out. Outside the CSV of `report` and `due`, no
+  value can add a line to a command's result. Screened JSON has no ASCII control character but the
+  line feed after each row.
 
 These are about calls that return, and rely on the claims of Stet's libraries. None is about the
 disk: that a synced entry survives, and that a torn one is dropped, is up to the log.
@@ -159,10 +171,13 @@ Only tested:
   generated histories.
 - Which of its list's rows `due` prints, with and without `--all`, and what `explain` says of an
   authorization's last day and expiry.
-- That output is cut into the right pieces and screened for all the ledger's cards, that every
-  message is screened, that digits other than ASCII's are found, and that a fingerprint is the
-  card's SHA-256. Once the card column has been parsed it's sealed, so the compiler lets only the
-  module src/matching/card open it.
+- That `--json` gives the CSV's rows, in order, that each line is a valid JSON object, and that
+  values read back as they were imported. The tests compare the two formats over generated
+  histories, and read every Unicode character back with Python's parser.
+- That output, JSON included, is cut into the right pieces and screened for all the ledger's cards,
+  that every message is screened, that digits other than ASCII's are found, and that a fingerprint
+  is the card's SHA-256. Once the card column has been parsed it's sealed, so the compiler lets only
+  the module src/matching/card open it.
 - That the program's table of usual forms is the one above, which is tried at every length and for
   every first two digits, and that a ledger's path is refused for a valid number of any form.
 - That importing any beginning of a batch file, and then all of it, leaves the same records as
