@@ -129,57 +129,64 @@ for a wrong command line, and 3 if a file or the ledger can't be read or written
 
 ## What's proved, and what's tested
 
+The proofs cover the calculations, and the order in which a command saves and prints. That each
+command gives a calculation the right input, and prints its answer faithfully, is only tested,
+except where the list says otherwise. The proofs rely on those of Stet's libraries, and don't show
+that a command finishes.
+
 Proved:
-- **Days.** The count of settlement days equals a count made one day at a time, and a record's date
-  changes at midnight. Adding a holiday never increases a count, and nor does loading a calendar
-  without `--replace`. Loading sets just that network's window, holidays and expiry, and keeps the
-  expiry if it has none to set. The holidays that `explain` is given to list are exactly those that
-  the count left out.
+- **Days.** The count of settlement days equals a count made one day at a time, and the holidays
+  worked out for `explain` are exactly those that it left out. A record's date changes at midnight.
+  Adding a holiday never increases a count, and nor does loading a calendar without `--replace`. A
+  load changes only its own network's window, holidays and expiry, and keeps the expiry if it gives
+  none.
 - **Verdicts.** Every paired clearing gets one, by its own network's calendar and window. It's
   downgraded exactly when the count exceeds the window and no reversal lies between authorization
-  and presentment. Its row for `report` has that verdict, count and window.
+  and presentment. A row made for `report` has that verdict, count, window and authorization.
 - **Pairing.** A clearing has at most one authorization, and an authorization at most one clearing.
-  They're of the same transaction, and the authorization isn't the later one. The pairings that are
-  proposed follow the rule above, and leave no clearing waiting beside an authorization that it
-  could take. The same clearings are paired with any expiry as with none.
-- **What's due.** The list that `due` is given to print has every unpaired authorization exactly
-  once, in the order above, with the right count, last day and state. While the network's terms stay
-  the same and no reversal lies between them, a clearing that pairs with one is qualified exactly
-  when it's dated on or before that last day.
-- **The ledger in memory.** A batch that's accepted is added whole, and a list of pairings adds just
-  those. Nothing changes an earlier record, pairing or batch. A row of a file is skipped only if the
-  ledger has that very record. No command makes an entry that the ledger then refuses.
-- **The journal.** A command writes at most one entry. It prints its result only after the log has
-  taken the entry that it was asked to save, and has reported it synced. An entry's bytes read back
-  as that entry, and replay reports any that it can't read or apply.
-- **Hiding.** Screening a piece of output stars every digit of the cards that it's screened for, and
-  of any valid card number of a usual form that's written in whole groups. A piece with neither
-  keeps all its digits. A screened message has no number of 12 or more digits left. See
-  [Limits](#limits) for the cards that this leaves out. Outside the CSV of `report` and `due`, no
-  value can add a line to a command's result. Screened JSON has no ASCII control character but the
-  line feed after each row.
+  They're of the same transaction, and the authorization isn't the later one. New pairings are
+  chosen by the rule above, and leave no clearing waiting beside an authorization that it could
+  take. One run of `pair` pairs the same clearings with any expiry as with none. It may give them
+  other authorizations, so later runs can differ in which clearings they pair.
+- **What's due.** The list worked out for `due` has every unpaired authorization exactly once, in
+  the order above, with the right count, last day and state. A clearing that pairs with one is
+  qualified exactly when it's dated on or before that last day, provided that the network's terms
+  stay the same and no reversal lies between them.
+- **Changes to the ledger.** A batch that's accepted is added whole, and a row is skipped only if
+  the ledger has that very record. Adding pairings changes nothing else. No command alters an
+  earlier record, pairing or batch, or tries to save a change that the ledger would refuse.
+- **Saving.** A command writes at most one entry in the ledger's journal, and prints its result only
+  once the journal reports that it's safe on disk. An entry's bytes read back as that entry. When
+  the ledger is opened, one that can't be read or applied is reported, and not skipped. That the
+  disk then keeps it through a crash is only tested.
+- **Hiding cards.** When a value is checked for cards, every digit is starred of a card that it's
+  checked for, and of a valid number of a usual form that's written in whole groups. A value with
+  neither keeps all its digits. When a message is checked, no number of 12 or more digits is left,
+  though a word ends a number. This is proved for the digits 0 to 9, and isn't a proof that no card
+  is ever printed: see [Limits](#limits), and the list below.
+- **Lines of output.** No value can add a line feed to a result, except in the CSV of `report` and
+  `due`. JSON has one line feed for each object, and no other ASCII control character.
 
-These are about calls that return, and rely on the claims of Stet's libraries. None is about the
-disk: that a synced entry survives, and that a torn one is dropped, is up to the log.
+The compiler also checks that, once the card column has been parsed, only the module
+src/matching/card can read the number.
 
 Only tested:
-- That acknowledged batches and pairings survive, whole and once, and that the folder is private.
-  The tests simulate kills, power cuts, failing disks and overlapping commands, and kill the built
-  program as it works through 400,000 records.
-- That each command hands the journal the entry that was worked out for it, and that replay rebuilds
-  the same ledger. Pairings, verdicts and what's due are also compared with a plain model, over
-  generated histories.
-- Which of its list's rows `due` prints, with and without `--all`, and what `explain` says of an
-  authorization's last day and expiry.
-- That `--json` gives the CSV's rows, in order, that each line is a valid JSON object, and that
-  values read back as they were imported. The tests compare the two formats over generated
-  histories, and read every Unicode character back with Python's parser.
-- That output, JSON included, is cut into the right pieces and screened for all the ledger's cards,
-  that every message is screened, that digits other than ASCII's are found, and that a fingerprint
-  is the card's SHA-256. Once the card column has been parsed it's sealed, so the compiler lets only
-  the module src/matching/card open it.
-- That the program's table of usual forms is the one above, which is tried at every length and for
-  every first two digits, and that a ledger's path is refused for a valid number of any form.
-- That importing any beginning of a batch file, and then all of it, leaves the same records as
-  importing it once. The tests cut files at every byte.
-- Reading the options, the files and their dates, and wording and laying out the reports.
+- **Crashes.** Acknowledged batches and pairings survive, whole and once, and reopening the ledger
+  rebuilds it as it was. The tests simulate kills, power cuts, failing disks and overlapping
+  commands, and kill the built program as it works through 400,000 records.
+- **Input.** Options, files and dates are read correctly, and each command saves the change that
+  they call for. Importing any beginning of a batch file, and then all of it, leaves the same
+  records as importing it once. The tests cut files at every byte.
+- **Results.** `report` has a row for every clearing, with the right dates and reason. `due` prints
+  the right rows of its list, with and without `--all`. The wording and layout are right, including
+  all that `explain` says. Pairings, verdicts and what's due are also compared with a plain model,
+  over generated histories.
+- **JSON.** `--json` gives the CSV's rows, in order, each line is a valid JSON object, and values
+  read back as they were imported. The tests compare the two formats over generated histories, and
+  read every Unicode character back with Python's parser.
+- **Where cards are sought.** Every value in a result, JSON included, is checked for all the
+  ledger's cards, in any script's digits, and the usual forms are those in the table above. Every
+  message is checked too, except those that Stet's runtime prints itself. One of those names the
+  ledger's folder, so a path is refused if it has a valid card number in whole groups of digits. A
+  card that other digits touch, or that letters split, gets past that and can be printed.
+- **Privacy.** A new ledger's folder is private, and a fingerprint is the card's SHA-256.
