@@ -1,9 +1,7 @@
 # Notes
 
 ## Open questions
-- The ticket for `--json` says that no character of a value is replaced, and that `window` is a
-  number. Rule 6 outranks it, so cards are starred there just as in the CSV. A starred value won't
-  join to the owner's files, and a window that's a card number is a string of stars. Is that right?
+None.
 
 ## Rules that must always hold
 1. Adding a holiday never increases the number of settlement days between two dates.
@@ -15,7 +13,8 @@
 5. No pairing is ever lost or doubled, whatever crashes and whatever is run again.
 6. No result shows a card that the ledger has, or any other number in which some whole groups of
    digits, in a row, pass the Luhn check and have one of the usual forms that README.md lists. No
-   error message or log shows a card number of any form.
+   error message or log shows a card number of any form. This outranks reading a value back from
+   JSON.
 7. In a result, an id, a reference or a name that holds neither kind keeps all its digits.
 8. Importing any beginning of a good batch file, and then all of it, leaves the same records as
    importing all of it once.
