@@ -3,8 +3,8 @@ import bytes
 import csv
 import json
 import server/scenarios {
-  CommandResult, check_all_or_nothing, check_concurrent, power_loss, read_file_bytes, run_command,
-  write_file,
+  CommandResult, check_all_or_nothing, check_concurrent, power_loss, read_file_bytes, remove_file,
+  run_command, write_file,
 }
 import shlex
 import unicode
@@ -1144,6 +1144,19 @@ test "a journal that's damaged or cut short is refused, and not read in part" wi
     write_file("books/journal.0", journal)
     result = run_command("status books")
     expect (result.exit_code, result.stdout[..]) == (3, "")
+  })
+}
+
+const damaged = "the journal is damaged. Keep its files unchanged, and restore a backup"
+
+test "a journal that's been emptied isn't taken for a new ledger" with scenarios {
+  with_batches(() => {
+    for name in ["books/journal.0", "books/journal.1"] {
+      if each(true, false) { write_file(name, "") } else { remove_file(name) }
+    }
+
+    expect run_command("due books 2027-01-21 --json") == failure(3, damaged)
+    expect run_command("calendar books visa holidays --window 2") == failure(3, damaged)
   })
 }
 
