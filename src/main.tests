@@ -118,8 +118,7 @@ test "mistakes have their own exit codes" with scenarios {
     expect run_command("calendar books visa bad --window 2")
       == failure(1, "line 2: expected a date, as in 2027-01-18")
     expect run_command("calendar books visa holidays --window -1").exit_code == 2
-    expect run_command("status nowhere")
-      == failure(3, "there's no ledger in that folder. Loading a calendar starts one")
+    expect run_command("status nowhere") == failure(3, no_ledger)
   })
 }
 
@@ -872,8 +871,7 @@ test "due needs a date and a ledger, but no rows" with scenarios {
       expect run_command("due books {date}").exit_code == 2
     }
 
-    expect run_command("due nowhere 2027-01-20")
-      == failure(3, "there's no ledger in that folder. Loading a calendar starts one")
+    expect run_command("due nowhere 2027-01-20") == failure(3, no_ledger)
   })
 }
 
@@ -1157,6 +1155,102 @@ test "a journal that's been emptied isn't taken for a new ledger" with scenarios
 
     expect run_command("due books 2027-01-21 --json") == failure(3, damaged)
     expect run_command("calendar books visa holidays --window 2") == failure(3, damaged)
+  })
+}
+
+type Loss = nothing | file | contents | all_but_a_scrap | all_but_the_header | zeroed
+
+fn lose(name: Str, loss: Loss) {
+  contents = read_file_bytes(name) else panic("the journal has this file")
+  match loss {
+    :nothing => {}
+    :file => remove_file(name)
+    :contents => write_file(name, "")
+    :all_but_a_scrap => write_file(name, contents.first_items(5))
+    :all_but_the_header => write_file(name, contents.first_items(15))
+    :zeroed => write_file(name, List.filled(contents.size, u8(0)))
+  }
+}
+
+fn journal_files() -> List<List<u8>?> {
+  ["0", "1", "end", "torn"].map(ending => read_file_bytes("books/journal.{ending}"))
+}
+
+// Each command, with the ledger's path left out. The last is the only one that can start a ledger.
+const all_commands: [Str; 7] = [
+  "import LEDGER friday",
+  "pair LEDGER",
+  "report LEDGER",
+  "due LEDGER 2027-01-21 --json",
+  "explain LEDGER c1",
+  "status LEDGER",
+  "calendar LEDGER visa holidays --window 2",
+]
+
+// The entries are in one of the journal's two files, and move to the other after a crash.
+test "whatever the journal loses, a command has all its entries or changes nothing" with scenarios {
+  (from_entries, from_spare, from_end) =
+    (each(Loss.all), each(Loss.all), each(Loss.nothing, Loss.contents))
+  has_crashed = each(false, true)
+  with_batches(() => {
+    if has_crashed { append_to_journal(bytes.encode(Entry.pairings([]))) }
+    status = output_of("status books")
+    lose(if has_crashed { "books/journal.1" } else { "books/journal.0" }, from_entries)
+    lose(if has_crashed { "books/journal.0" } else { "books/journal.1" }, from_spare)
+    lose("books/journal.end", from_end)
+    if from_entries is :nothing {
+      expect run_command("status books").stdout == status
+      return
+    }
+
+    files = journal_files()
+    for command in all_commands {
+      result = run_command(command.replace("LEDGER", "books"))
+      expect (result.exit_code, result.stdout[..]) == (3, "")
+      expect result.stderr.ends_with("clearing: {damaged}\n") and journal_files() == files
+    }
+  })
+}
+
+test "a torn entry that was set aside shows that an empty journal is damaged" with scenarios {
+  with_batches(() => {
+    for name in ["journal.0", "journal.1"] { lose("books/{name}", each(Loss.file, Loss.contents)) }
+    remove_file("books/journal.end")
+    write_file("books/journal.torn", "part of an entry")
+    expect run_command("calendar books visa holidays --window 2") == failure(3, damaged)
+  })
+}
+
+const no_ledger = "there's no ledger in that folder. Loading a calendar starts one"
+
+test "with no sign of an entry there's no ledger, until a calendar starts one" with scenarios {
+  with_ledger(() => {
+    status = output_of("status books")
+    (first, second) = each(
+      (Loss.file, Loss.file),
+      (Loss.contents, Loss.file),
+      (Loss.contents, Loss.contents),
+      (Loss.all_but_the_header, Loss.contents),
+      (Loss.all_but_the_header, Loss.nothing),
+    )
+
+    lose("books/journal.0", first)
+    lose("books/journal.1", second)
+    remove_file("books/journal.end")
+    files = journal_files()
+    for command in all_commands[..6] {
+      expect run_command(command.replace("LEDGER", "books")) == failure(3, no_ledger)
+      expect journal_files() == files
+    }
+
+    expect run_command("calendar books visa holidays --window 2").exit_code == 0
+    expect output_of("status books") == status
+  })
+}
+
+test "whatever fails, the first calendar starts a ledger or leaves none" with scenarios {
+  with_ledger(() => {
+    check_all_or_nothing("calendar new visa holidays --window 2", reads: ["status new"])
   })
 }
 
