@@ -27,6 +27,8 @@ None.
 12. With `--json`, a command gives the same rows as without it, in the same order, with the same
     dates, counts, verdicts and states.
 13. With `--json`, each line is one valid JSON object, whatever was imported.
+14. No command answers from a journal that has lost all its entries, or starts afresh in a folder
+    that shows it had some. After a mere crash, running the command again still works.
 
 ## Other rules
 - A reversal applies to every earlier authorization of its transaction.
@@ -63,3 +65,5 @@ None.
   and after a crash or a failed write they need room there for a copy of the journal.
 - A damaged journal stops every command. But damage to the last entry, if the last command
   crashed, looks like the crash itself, so that entry is dropped with a message.
+- What shows that an empty journal once had entries is `journal.end`, even if it's empty too, or
+  `journal.torn` beside two files that are empty or missing.

@@ -114,6 +114,10 @@ for a wrong command line, and 3 if a file or the ledger can't be read or written
   pair with the month before. With one, a very late clearing may take a newer charge's
   authorization.
 - Verdicts aren't frozen. A holiday, a window or a reversal that's loaded later can change one.
+- If the journal has lost all its entries, every command says that it's damaged, changes nothing
+  and exits 3, but only while something in the folder, such as `journal.end`, shows that it had
+  some. If nothing does, it looks like a crash in the very first `calendar`, and there's no ledger:
+  `calendar` starts one, and the other commands say so and exit 3.
 - A record can't be corrected or removed once it's imported.
 - The journal is the store and not a log, so ids, references and names are saved as they came, even
   if one holds a card.
@@ -174,6 +178,8 @@ Only tested:
 - **Crashes.** Acknowledged batches and pairings survive, whole and once, and reopening the ledger
   rebuilds it as it was. The tests simulate kills, power cuts, failing disks and overlapping
   commands, and kill the built program as it works through 400,000 records.
+- **Lost entries.** An empty journal isn't taken for a new ledger. The tests remove, empty, cut and
+  zero its files in every combination, and run each command.
 - **Input.** Options, files and dates are read correctly, and each command saves the change that
   they call for. Importing any beginning of a batch file, and then all of it, leaves the same
   records as importing it once. The tests cut files at every byte.

@@ -3,6 +3,7 @@
 pub module
 
 import bytes
+import error
 import io
 import tasks
 import server/wal
@@ -12,6 +13,7 @@ const log_name = "journal"
 
 pub table Problem | message: Str {
   no_ledger       | "there's no ledger in that folder. Loading a calendar starts one"
+  damaged         | "the journal is damaged. Keep its files unchanged, and restore a backup"
   unconfirmed     | "the disk didn't confirm the journal. It's safe to run the command again"
 }
 
@@ -20,10 +22,11 @@ pub fn read(folder: Path) -> Ledger { change(folder, _ => none) }
 // Saves the entry that `decide` returns, if any, and returns the ledger with it applied. Other
 // commands wait for their turn.
 pub fn change<E>(folder: Path, decide: fn(Ledger) -> Entry? fails E) -> Ledger {
-  if not io.exists("{folder}/{log_name}.0") and not io.exists("{folder}/{log_name}.1") {
+  _lock = io.lock("{folder}/") catch io.Error { reason: :missing | :not_folder, .. } {
     fail Problem.no_ledger
   }
 
+  if not is_started(folder) { fail Problem.no_ledger }
   with_log(folder, decide)
 }
 
@@ -31,13 +34,53 @@ pub fn change<E>(folder: Path, decide: fn(Ledger) -> Entry? fails E) -> Ledger {
 // fingerprints of cards.
 pub fn start_or_change(folder: Path, entry: Entry) -> Ledger {
   io.make_private_folders(folder)
+  _lock = io.lock("{folder}/")
+  _ = is_started(folder)  // Either will do, but this fails if the entries have been lost.
   with_log(folder, _ => entry)
+}
+
+// Whether the journal has any entries. It fails if it has none though it once had. Opening the log
+// would take that for a new one, and remove the signs.
+fn is_started(folder: Path) -> Bool {
+  files: [Path; 2] = ["{folder}/{log_name}.0", "{folder}/{log_name}.1"]
+  is_blank = files.all(file => (io.stat(file)?.size else 0) == 0)
+  if not is_blank and has_entry(folder, files) { return true }
+
+  // The log writes NAME.end only once it has synced an entry. A crash during the very first one may
+  // leave NAME.torn, but never with both files blank.
+  if io.exists("{folder}/{log_name}.end") or (is_blank and io.exists("{folder}/{log_name}.torn")) {
+    fail Problem.damaged
+  }
+
+  false
+}
+
+// A log that has lost its spare file still opens, but `wal.read` needs both. So an empty one stands
+// in for a moment.
+fn has_entry(folder: Path, files: [Path]) -> Bool {
+  missing = files.filter(file => not io.exists(file))
+  for file in missing { _ = io.create_new(file, replacing: none) }
+  var is_found = false, outcome: error.Error? = none
+  wal.read(folder, log_name, _ => {
+    is_found = true
+    false  // One is enough, so stop the replay.
+  }) catch e {
+    outcome = e
+  }
+
+  for file in missing { io.remove(file) }
+  if is_found { return true }
+  failure = outcome else return false
+  if failure.cause is not :damaged { fail failure }
+
+  // Of a log that's cut short, this says how much is missing and how to go on without it.
+  if not "{failure.detail()}".contains("damaged") { Log.line(failure.detail()) }
+  fail Problem.damaged
 }
 
 fn with_log<E>(folder: Path, decide: fn(Ledger) -> Entry? fails E) -> Ledger {
   claim if succeeds { commit returned _ }
 
-  _lock = io.lock("{folder}/")
   var ledger = Ledger.new()
   var log = wal.open_existing(folder, log_name, saved => replay(edit ledger, saved))
   log.disable_checkpoints()  // Nothing is ever removed, so a checkpoint would be no smaller.
