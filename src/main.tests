@@ -209,6 +209,48 @@ test "any beginning of a batch and then all of it leaves what all of it would" w
   })
 }
 
+fn with_notes(notes: [Str]) -> Text {
+  var batch = header.replace("\n", ",note\n")
+  for index, note in notes {
+    batch.add("authorization,a{index + 1},visa,4111111111111111,order-{index + 1},")
+    batch.add("2027-01-19,10:00:00,{note}\n")
+  }
+
+  batch
+}
+
+fn stray_quote(line: Int) -> CommandResult {
+  failure(1, "line {line}: a quote may be stray, since a cell seems to hold other rows")
+}
+
+test "stray quotes can't swallow rows, and other quoted cells are imported" with scenarios {
+  with_ledger(() => {
+    write_file("stray.csv", with_notes([`"`, "ok", `"`, "ok"]))
+    expect run_command("import books stray.csv") == stray_quote(2)
+    write_file("day.csv", with_notes([
+      "\"a,b,c,d\ne,f,g,h\"",
+      `"a,b,c,d,e,f,g,h"`,
+      `"TV, 55"" wide"`,
+      "ok",
+    ]))
+    expect output_of("import books day.csv") == "imported 4 new records, and had 0 already\n"
+    write_file(
+      "references.csv",
+      header + """
+        clearing,c1,visa,4111111111111111,order-1,2027-01-20,18:00:00
+        clearing,c2,visa,4111111111111111,"order-2,2027-01-20,18:00:00
+        clearing,c3,visa,4111111111111111,order-3",2027-01-20,18:00:00
+
+        """,
+    )
+    expect run_command("import books references.csv") == stray_quote(3)
+    expect output_of("status books").lines()[1..] == [
+      "batch 1: 4 records from day.csv",
+      "0 pairings in all, with 0 clearings and 4 authorizations unpaired",
+    ]
+  })
+}
+
 test "a batch that ends, but isn't UTF-8, can't be read" with scenarios {
   with_ledger(() => {
     write_file("odd", friday.bytes.replace("order-1", [0xe9]))
