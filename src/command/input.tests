@@ -75,6 +75,52 @@ test "a file needs its header" {
   }
 }
 
+const stray_quote = "a quote may be stray, since a cell seems to hold other rows"
+
+test "wherever two stray quotes fall, a batch has all its rows or is refused" {
+  lines = header + ["c1", "c2", "c3"].map(id => good_row.replace("c1", id)).join("")
+  joined = lines.replace("\n", ",note,").trim_suffix(",")
+  cells = joined.split(',').list()
+  width = 8
+  first = each(0..cells.size)
+  last = each(first..cells.size)
+  ending = each("\n", "\r\n")
+  var text = ""
+  for at, cell in cells {
+    if at == first { text.push('"') }
+    text.add(cell)
+    if at == last { text.push('"') }
+    text.add(if (at + 1) % width == 0 { ending } else { "," })
+  }
+
+  rows = batch(text) catch bad {
+    // Quotes that are less than a row apart only give their row too few cells.
+    if last - first >= width {
+      expect bad == BadLine { line: first / width + 1, problem: stray_quote }
+    }
+
+    return
+  }
+
+  expect rows.map(row => row.record.id) == ["c1", "c2", "c3"]
+}
+
+test "a cell is refused just if it has a line break and as many commas as the header" {
+  extra_columns = each(1..=3)
+  commas = each(0..=10)
+  line_break = each("", "\n", "\r\n", "\r")
+  odd = "\"{line_break}x{",".repeat(commas)}\""
+  (name, note, reference, line) = each((odd, "", "r", 1), ("", odd, "r", 2), ("", "", odd, 2))
+  more = ",".repeat(extra_columns)
+  text = header.replace("\n", "{more}{name}\n")
+    + good_row.replace("order-1", reference).replace("\n", "{more}{note}\n")
+  if not line_break.is_empty() and commas >= 6 + extra_columns {
+    expect batch(text) fails BadLine(bad) and bad == BadLine { line, problem: stray_quote }
+  } else {
+    expect batch(text).size == 1
+  }
+}
+
 test "a damaged batch is read, or refused without showing its card" (at: u8, new_byte: u8?) {
   var damaged = copy (header + good_row).bytes
   index = Int(at) % damaged.size
