@@ -1,7 +1,10 @@
 # Notes
 
 ## Open questions
-None.
+- The rule for stray quotes counts the header's columns as they're read. If a quote in the header
+  is closed in an earlier column of the file's last row, the rest of that row counts as columns too.
+  So a file of one or two rows can pass as a header with none, and prints "imported 0 new records".
+  Should a batch with no rows be refused if its header has a line break?
 
 ## Rules that must always hold
 1. Adding a holiday never increases the number of settlement days between two dates.
@@ -29,6 +32,7 @@ None.
 13. With `--json`, each line is one valid JSON object, whatever was imported.
 14. No command answers from a journal that has lost all its entries, or starts afresh in a folder
     that shows it had some. After a mere crash, running the command again still works.
+15. A batch that's accepted has lost no row inside another row's cell.
 
 ## Other rules
 - A reversal applies to every earlier authorization of its transaction.
@@ -43,6 +47,8 @@ None.
   the file must be UTF-8, and no two columns may have the same name.
 - A batch whose last line doesn't end is refused for that before anything else is checked, even if
   it's empty or isn't UTF-8.
+- In the rule for stray quotes, a line break is a LF or a CR, and a cell is judged before the spaces
+  around it are dropped.
 - Times count to the millisecond, and finer digits are dropped.
 - A card must have 12 to 19 digits and a correct Luhn check digit, which also catches swapped
   columns. Spaces and dashes in it are ignored.

@@ -56,6 +56,9 @@ for a wrong command line, and 3 if a file or the ledger can't be read or written
   refuses the whole batch. A record that the ledger already has is skipped. The last line must end
   in a line feed, or the file is refused, since it may be cut short. A file that's cut between rows
   is accepted, and is completed by importing it again once it's whole.
+- **Stray quotes** can make one cell out of several rows. So a batch is refused if any cell, in any
+  column or in the header, holds both a line break and at least as many commas as separate the
+  header's columns (six, for seven columns). The message names the line where that row begins.
 - **Pairing.** Records with the same network, card and reference are one transaction. Each clearing,
   oldest first, takes one of the unpaired authorizations before it, leaving out any that was
   reversed and then re-authorized. It takes the earliest that hasn't expired on the clearing's date,
@@ -182,7 +185,8 @@ Only tested:
   zero its files in every combination, and run each command.
 - **Input.** Options, files and dates are read correctly, and each command saves the change that
   they call for. Importing any beginning of a batch file, and then all of it, leaves the same
-  records as importing it once. The tests cut files at every byte.
+  records as importing it once. The tests cut files at every byte. Stray quotes can't hide a row in
+  another row's cell: the tests put two in every pair of cells.
 - **Results.** `report` has a row for every clearing, with the right dates and reason. `due` prints
   the right rows of its list, with and without `--all`. The wording and layout are right, including
   all that `explain` says. Pairings, verdicts and what's due are also compared with a plain model,

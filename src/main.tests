@@ -10,9 +10,9 @@ import shlex
 import unicode
 import ./matching/book { Pairing }
 import ./matching/card
-import ./matching/record { Kind }
-import ./matching/samples { CardSize, TwoDigits, valid_number }
-import ./storage/ledger { Entry }
+import ./matching/record { Kind, Record }
+import ./matching/samples { CardSize, TwoDigits, sample, transaction, valid_number }
+import ./storage/ledger { Batch, Entry }
 
 const header = "kind,id,network,card,reference,date,time\n"
 
@@ -248,6 +248,19 @@ test "stray quotes can't swallow rows, and other quoted cells are imported" with
       "batch 1: 4 records from day.csv",
       "0 pairings in all, with 0 clearings and 4 authorizations unpaired",
     ]
+  })
+}
+
+test "a ledger opens even if it has a value that a batch is refused for" with scenarios {
+  reference = "order-2,2027-01-20,18:00:00\nclearing,c3,visa,,order-3"
+  clearing = Record {
+    ..sample(:clearing, "c2", 20),
+    transaction: transaction(reference: reference),
+  }
+
+  with_ledger(() => {
+    append_to_journal(bytes.encode(Entry.batch(Batch { name: "old", records: [clearing] })))
+    expect cells_of(output_of("report books --json")).1[2] == reference
   })
 }
 
@@ -1118,6 +1131,11 @@ test "an id, a network and a reference read back from JSON, whatever they hold" 
     _ = output_of(shlex.join(["calendar", "books", network, "holidays", "--window", "2"]))
     rest = "\"{cell.replace("\u{0}", "")}\",4111111111111111,\" {cell} \",2027-01-15,09:00\n"
     write_file("odd", "{header}authorization,\"a{cell}\",{rest}clearing,\"c{cell}\",{rest}")
+    if (value.has('\n') or value.has('\r')) and value.count(",") >= 6 {
+      expect run_command("import books odd") == stray_quote(2)
+      return
+    }
+
     _ = output_of("import books odd")
     [due] = output_of("due books 2027-01-15 --all --json").lines() else panic("not one line")
     expect cells_of(due).1[..3] == ["a{value}", network, value]

@@ -63,6 +63,7 @@ fn read_rows(text: Str) -> List<Row> {
   claim if succeeds { has_distinct_ids(result) }
 
   var reader = csv.named_reader(text, ',')
+  check_quotes(reader, reader.names)
   reader.rename_columns(name => name.trim().lower_ascii())
   for column in columns {
     if not reader.names.any(name => name == column) {
@@ -71,7 +72,7 @@ fn read_rows(text: Str) -> List<Row> {
   }
 
   var rows = List<Row>(), ids = Set<Text>()
-  while reader.next() {
+  while next_row(edit reader) {
     invariant has_distinct_ids(rows) and every row in rows { ids.has(row.record.id) }
 
     record = read_record(reader)
@@ -80,6 +81,28 @@ fn read_rows(text: Str) -> List<Row> {
   }
 
   rows
+}
+
+fn next_row(edit reader: csv.Reader) -> Bool {
+  has_row = reader.next() catch e {
+    // Stray quotes in two different columns also leave a row with the wrong number of cells.
+    if e.kind is :wrong_cell_count { check_quotes(reader, reader.row) }
+    fail e
+  }
+
+  if has_row { check_quotes(reader, reader.row) }
+  has_row
+}
+
+// Two stray quotes make one cell of all that's between them. If that takes in a row, the cell has
+// the row's commas and a line break.
+fn check_quotes(row: csv.Reader, cells: [Text]) {
+  for text in cells {
+    if text.bytes.count(byte => byte == ',') >= row.names.size - 1
+        and (text.has('\n') or text.has('\r')) {
+      fail bad_row(row, "a quote may be stray, since a cell seems to hold other rows")
+    }
+  }
 }
 
 fn read_record(row: csv.Reader) -> Record {

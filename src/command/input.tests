@@ -94,8 +94,9 @@ test "wherever two stray quotes fall, a batch has all its rows or is refused" {
   }
 
   rows = batch(text) catch bad {
-    // Quotes that are less than a row apart only give their row too few cells.
-    if last - first >= width {
+    // Quotes that are less than a row apart only give their row too few cells. One in the header
+    // that's closed in an earlier column adds columns, so its cell may have too few commas.
+    if last - first >= width and (first >= width or last % width >= first) {
       expect bad == BadLine { line: first / width + 1, problem: stray_quote }
     }
 
@@ -113,7 +114,7 @@ test "a cell is refused just if it has a line break and as many commas as the he
   (name, note, reference, line) = each((odd, "", "r", 1), ("", odd, "r", 2), ("", "", odd, 2))
   more = ",".repeat(extra_columns)
   text = header.replace("\n", "{more}{name}\n")
-    + good_row.replace("order-1", reference).replace("\n", "{more}{note}\n")
+    + good_row.replace("\n", "{more}{note}\n").replace("order-1", reference)
   if not line_break.is_empty() and commas >= 6 + extra_columns {
     expect batch(text) fails BadLine(bad) and bad == BadLine { line, problem: stray_quote }
   } else {
