@@ -34,6 +34,17 @@ if "$PROGRAM" calendar dispute-4111111111111111 visa holidays --window 2 2>&1 | 
   exit 1
 fi
 
+# Nor if it's in a link's target, other digits touch it or letters split it. The warning stays.
+mkdir dispute-4111111111111111/books
+ln -s dispute-4111111111111111 current
+mkdir case-41111111111111112712 202701074111111111111111 4111x1111x1111x1111
+for ledger in current/books case-41111111111111112712 202701074111111111111111 4111x1111x1111x1111
+do
+  expect_exit 0 "$PROGRAM" calendar "$ledger" visa holidays --window 2
+  expect_text err 'open to other users'
+  if grep 1111 err; then exit 1; fi
+done
+
 expect_exit 3 "$PROGRAM" calendar books visa missing --window 2
 expect_text err 'no such file or folder'
 
