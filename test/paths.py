@@ -8,7 +8,7 @@ import subprocess
 import tempfile
 
 PROGRAM = os.environ["PROGRAM"]
-NAME = "dispute-4111-1111-1111-1111"
+CASE = "case-41111111111111112712"  # a card and its expiry date
 STRANGER = 54321  # another user's id
 
 
@@ -34,6 +34,16 @@ def link(target):
     return lambda path: os.symlink(target, path)
 
 
+# A ledger in which `name` is a link to something outside it.
+def ledger_with_link(name, target):
+    def make(path):
+        shutil.copytree("sample/books", path)
+        os.symlink(target, f"{path}/link")
+        os.replace(f"{path}/link", f"{path}/{name}")
+
+    return make
+
+
 THINGS = {
     "nothing": lambda path: None,
     "a file": lambda path: open(path, "w").close(),
@@ -44,15 +54,27 @@ THINGS = {
     "a link to a ledger": link("books"),
     "a link to a public folder": link("."),
     "a broken link": link("missing"),
-    "a link to itself": link(NAME),
+    "a link to itself": lambda path: os.symlink(os.path.basename(path), path),
+    "a ledger whose journal is elsewhere": ledger_with_link("journal.0", "../books/journal.0"),
+    "a ledger whose inbox is elsewhere": ledger_with_link("inbox", ".."),
 }
 
-PATHS = [NAME, f"{NAME}/", f"{NAME}/new/books", f"{NAME}/../new"]
+# Where the thing is, and how that's typed. The link "current" leads to the folder CASE.
+PLACES = [
+    ("dispute-4111-1111-1111-1111", "dispute-4111-1111-1111-1111"),
+    ("202701074111111111111111", "202701074111111111111111"),
+    ("4111x1111x1111x1111", "4111x1111x1111x1111"),
+    (f"{CASE}/here", "current/here"),
+]
+
+ENDINGS = ["", "/", "/new/books", "/../new", "/../new/books"]
 
 COMMANDS = [
     "calendar {} visa holidays --window 2",
+    "calendar {0} visa {0}/inbox/holidays --window 2",
     "calendar books visa {} --window 2",
     "import books {}",
+    "import {0} {0}/inbox/holidays",
     "pair {}",
     "report {}",
     "due {} 2027-01-20",
@@ -64,14 +86,16 @@ COMMANDS = [
 OWNERS = [os.geteuid()] + ([STRANGER] if os.geteuid() == 0 else [])
 
 
-# Makes a folder that everyone can write in, like /tmp, with a ledger and the thing in it.
-def set_up(thing, owner):
+# Makes folders that everyone can write in, like /tmp, with a ledger and the thing in them.
+def set_up(thing, owner, place):
     top = tempfile.mkdtemp(dir=".")
-    shutil.copytree("sample", top, dirs_exist_ok=True)
-    os.chmod(top, 0o1777)
-    THINGS[thing](f"{top}/{NAME}")
+    for public in [top, f"{top}/{CASE}"]:
+        shutil.copytree("sample", public, dirs_exist_ok=True)
+        os.chmod(public, 0o1777)
+    os.symlink(CASE, f"{top}/current")
+    THINGS[thing](f"{top}/{place}")
     if thing != "nothing":
-        os.lchown(f"{top}/{NAME}", owner, -1)
+        os.lchown(f"{top}/{place}", owner, -1)
     return top
 
 
@@ -82,11 +106,13 @@ with open("sample/holidays", "w") as file:
 assert run("sample", "calendar books visa holidays --window 2")[0] == 0
 
 leaks = []
-for thing, owner, path in itertools.product(THINGS, OWNERS, PATHS):
-    for command in COMMANDS:
-        top = set_up(thing, owner)
-        _, printed = run(top, command.format(path))
+for thing, owner, (place, typed), ending in itertools.product(THINGS, OWNERS, PLACES, ENDINGS):
+    top = set_up(thing, owner, place)
+
+    # The commands meet the thing as it is, and then as `calendar` left it.
+    for command in COMMANDS[::-1] + COMMANDS[1:]:
+        _, printed = run(top, command.format(typed + ending))
         if "1111" in printed:
-            leaks.append(f"{command.format(path)}, with {thing} of user {owner}: {printed}")
-        shutil.rmtree(top)
+            leaks.append(f"{command.format(typed + ending)}, with {thing} of {owner}: {printed}")
+    shutil.rmtree(top)
 assert not leaks, f"{len(leaks)} runs showed the card:\n" + "".join(leaks)
