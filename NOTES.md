@@ -1,6 +1,10 @@
 # Notes
 
 ## Open questions
+- Rules 6 and 16 have a gap. When package.stet's limits deny a path, the runtime prints that path
+  itself, unscreened. The program finds the likely cases first, but has no silent way to find those
+  that README.md lists under Limits. Closing the gap means letting the program read and edit any
+  path, or shutting its standard error, which would lose crash reports. Is either worth it?
 - The rule for stray quotes counts the header's columns as they're read. If a quote in the header
   is closed in an earlier column of the file's last row, the rest of that row counts as columns too.
   So a file of one or two rows can pass as a header with none, and prints "imported 0 new records".
@@ -33,6 +37,8 @@
 14. No command answers from a journal that has lost all its entries, or starts afresh in a folder
     that shows it had some. After a mere crash, running the command again still works.
 15. A batch that's accepted has lost no row inside another row's cell.
+16. Every message hides a card in the ledger's path as it hides any other, whether the path was
+    typed or reached through a link.
 
 ## Other rules
 - A reversal applies to every earlier authorization of its transaction.
@@ -58,6 +64,11 @@
 - A ledger's path is refused if it has a valid card number of any form in whole groups of digits,
   since the runtime may print that path unscreened. Such a folder can still be used from inside it,
   as `.`.
+- `calendar` warns if the ledger's folder is another user's or is open to others. It refuses, with
+  exit code 3, a folder or a link that another user may have put there, as in /tmp.
+- A link inside the ledger's folder can't lead out of it, and the ledger's path can't be a link to a
+  folder that the link is in. Where the path has 12 or more digits, that goes even for a link to a
+  batch or a calendar that leaves the folder and comes back.
 - Without `--json`, a control character in a value is printed as U+FFFD. So is a line break, except
   in `report` and `due`, which quote the cell.
 - In CSV, `report` and `due` put a ' before a cell that a spreadsheet would run as a formula or

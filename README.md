@@ -129,6 +129,13 @@ for a wrong command line, and 3 if a file or the ledger can't be read or written
 - A card that the ledger doesn't have prints if it has another form, if other digits touch it, or if
   letters split it. One that it has prints if other digits are mixed into it, or if words split it
   in an error message.
+- Stet's runtime prints a path unscreened when it denies access, and the command exits 3. A ledger's
+  path is refused beforehand if it's typed with a valid card number in whole groups of digits. Any
+  other card in it can be printed in three rare cases:
+  - The path goes up by `..` from a missing folder, and then down two or more levels.
+  - The path reaches the ledger by way of a link that's inside the ledger, and doesn't end there.
+  - A batch or a calendar is behind a link that leads out of the ledger's folder, and its path
+    doesn't begin with the ledger's, as that was typed.
 - Each command reads the whole ledger into memory. For a million records, that takes about half a
   second and 600 MB. `report` takes about a second, or up to three if ids or references have 12 or
   more digits, since each has to be searched for cards. `due` takes about as long for each row.
@@ -196,7 +203,7 @@ Only tested:
   read every Unicode character back with Python's parser.
 - **Where cards are sought.** Every value in a result, JSON included, is checked for all the
   ledger's cards, in any script's digits, and the usual forms are those in the table above. Every
-  message is checked too, except those that Stet's runtime prints itself. One of those names the
-  ledger's folder, so a path is refused if it has a valid card number in whole groups of digits. A
-  card that other digits touch, or that letters split, gets past that and can be printed.
-- **Privacy.** A new ledger's folder is private, and a fingerprint is the card's SHA-256.
+  message is checked too, except those that Stet's runtime prints itself. The tests give each
+  command paths with cards in them, typed or behind a link, and see that none of those shows one.
+- **Privacy.** A new ledger's folder is private, `calendar` warns of one that isn't, and a
+  fingerprint is the card's SHA-256.

@@ -5,6 +5,7 @@ limits src/main.stet
   may edit $1
   may read args
   only src/main may use Stdout, Console
+  nobody may use io.make_private_folders  // Its messages show the path unscreened.
 
 // The layers. Each can import only the ones that have an entry here, and never in a cycle.
 folder src/calendar trusted

@@ -118,7 +118,9 @@ test "mistakes have their own exit codes" with scenarios {
     expect run_command("calendar books visa bad --window 2")
       == failure(1, "line 2: expected a date, as in 2027-01-18")
     expect run_command("calendar books visa holidays --window -1").exit_code == 2
-    expect run_command("status nowhere") == failure(3, no_ledger)
+    for path in ["nowhere", "holidays", "holidays/books"] {
+      expect run_command("status {path}") == failure(3, no_ledger)
+    }
   })
 }
 
@@ -127,6 +129,26 @@ test "a ledger's path may have a long number in it, but not a card's" with scena
     expect run_command("calendar 4111111111111112 visa holidays --window 2").exit_code == 0
     expect run_command("calendar 4111111111111111 visa holidays --window 2")
       == failure(2, "LEDGER: can't have what looks like a card number in it (see --help)")
+  })
+}
+
+test "a folder that's open to others gets a warning, with any card in it starred" with scenarios {
+  (folder, shown) = each(
+    ("case-41111111111111112712", "case-********************"),
+    ("202701074111111111111111", "************************"),
+    ("4111x1111x1111x1111", "****x****x****x****"),
+  )
+
+  with_ledger(() => {
+    for name in ["journal.0", "journal.1"] { write_file("{folder}/{name}", "") }
+    expect run_command("calendar {folder} visa holidays --window 2") == CommandResult {
+      stdout: "network visa: window of 2 settlement days, 1 holiday\n",
+      stderr: """
+        The folder {shown} should be private, but it's open to other users. Make sure that you own it, and run chmod 700 on it.
+        journal: journal wasn't in {shown}, so a new empty one was created there
+
+        """,
+    }
   })
 }
 

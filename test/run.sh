@@ -25,7 +25,8 @@ expect_exit 0 "$PROGRAM" status books
 expect_text out 'network visa: window of 2 settlement days, 1 holiday'
 
 # The ledger holds the fingerprints of cards, so no other user may read it.
-open_to_others=$(ls -ld books books/* | grep -v '^....------' || true)
+expect_exit 0 "$PROGRAM" calendar new/books visa holidays --window 2
+open_to_others=$(ls -ld books books/* new new/books | grep -v '^....------' || true)
 [ -z "$open_to_others" ] || { echo "not private: $open_to_others"; exit 1; }
 
 # A card number isn't shown even if it's in the name of a folder that isn't private.

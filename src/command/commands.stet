@@ -1,6 +1,7 @@
 // The commands. Each returns what to print, once everything that it describes is safe on disk.
 import io
 import time { Date }
+import /src/storage/folders
 import /src/storage/journal
 import /src/storage/ledger { Batch, CalendarLoad, Ledger }
 import ./explanation
@@ -22,6 +23,7 @@ pub fn load_calendar(
   replaces: Bool,
   expiry: Expiry?,
 ) -> Screened {
+  folders.check_input(folder, file)
   holidays = input.holidays(io.read_text(file))
   load = CalendarLoad { network, window, holidays, replaces, expiry }
   ledger = journal.start_or_change(folder, :calendar(load))
@@ -30,6 +32,7 @@ pub fn load_calendar(
 
 // Records that the ledger has already are skipped, so it's safe to run this again after a crash.
 pub fn import_batch(folder: Path, file: Path, name: Str) -> Screened {
+  folders.check_input(folder, file)
   rows = read_batch(file)
   var added = 0
   ledger = journal.change(folder, before => {

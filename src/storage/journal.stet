@@ -7,6 +7,7 @@ import error
 import io
 import tasks
 import server/wal
+import ./folders
 import ./ledger { Entry, Ledger }
 
 const log_name = "journal"
@@ -22,6 +23,7 @@ pub fn read(folder: Path) -> Ledger { change(folder, _ => none) }
 // Saves the entry that `decide` returns, if any, and returns the ledger with it applied. Other
 // commands wait for their turn.
 pub fn change<E>(folder: Path, decide: fn(Ledger) -> Entry? fails E) -> Ledger {
+  folders.check_link(folder)
   _lock = io.lock("{folder}/") catch io.Error { reason: :missing | :not_folder, .. } {
     fail Problem.no_ledger
   }
@@ -30,10 +32,10 @@ pub fn change<E>(folder: Path, decide: fn(Ledger) -> Entry? fails E) -> Ledger {
   with_log(folder, decide)
 }
 
-// Like `change`, but starts a ledger if there's none. Its folder is private, since it holds the
-// fingerprints of cards.
+// Like `change`, but starts a ledger if there's none.
 pub fn start_or_change(folder: Path, entry: Entry) -> Ledger {
-  io.make_private_folders(folder)
+  folders.check_link(folder)
+  folders.make_private(folder)
   _lock = io.lock("{folder}/")
   _ = is_started(folder)  // Either will do, but this fails if the entries have been lost.
   with_log(folder, _ => entry)
