@@ -152,6 +152,10 @@ test "a folder that's open to others gets a warning, with any card in it starred
   })
 }
 
+test "a ledger's path can end in /." with scenarios {
+  with_ledger(() => expect output_of("status books/.") == output_of("status books"))
+}
+
 test "whatever fails, a calendar is loaded in full or not at all" with scenarios {
   with_ledger(() => {
     write_file("more", "2027-01-01\n2027-02-15\n")
