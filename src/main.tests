@@ -156,6 +156,20 @@ test "a ledger's path can end in /." with scenarios {
   with_ledger(() => expect output_of("status books/.") == output_of("status books"))
 }
 
+test "every command does the same, however the ledger's path is spelled" with scenarios {
+  spelling = each("", "./", "books/../") + "odd" + each("", "/", "/.", "/./", "//.", "/./.")
+  with_ledger(() => {
+    // The commands are run before there's a ledger, and after.
+    for command in all_commands[..] + all_commands[..] {
+      plain = run_command(command.replace("LEDGER", "plain"))
+      odd = run_command(command.replace("LEDGER", spelling))
+      expect (odd.exit_code, odd.stdout[..]) == (plain.exit_code, plain.stdout[..])
+    }
+
+    expect output_of("status odd") == output_of("status plain")
+  })
+}
+
 test "whatever fails, a calendar is loaded in full or not at all" with scenarios {
   with_ledger(() => {
     write_file("more", "2027-01-01\n2027-02-15\n")

@@ -67,7 +67,7 @@ PLACES = [
     (f"{CASE}/here", "current/here"),
 ]
 
-ENDINGS = ["", "/", "/new/books", "/../new"]
+ENDINGS = ["", "/", "/.", "/new/books", "/../new"]
 
 COMMANDS = [
     "calendar {} visa holidays --window 2",
