@@ -39,6 +39,11 @@ Command is cli.Cli { import_batch as "import" }
 type Folder = cli.File
   where not card.is_in(it.text()), "can't have what looks like a card number in it"
 
+// A Path that ends in "/." can't have a name added to it. With one more slash, the dot is dropped.
+fn folder_path(ledger: Folder) -> Path {
+  if ledger.text().ends_with("/.") { "{ledger.setting()}/" } else { ledger.path() }
+}
+
 type Network = Text where not it.is_empty() and it == it.trim(), "can't be blank or padded"
 
 data CalendarOptions {
@@ -88,20 +93,21 @@ fn run(command: Command) -> Screened {
 
   match command {
     :calendar(ledger, network, file, options) => commands.load_calendar(
-      ledger.path(),
+      folder_path(ledger),
       network,
       file.path(),
       options.window,
       options.replace,
       options.expiry?.value,
     )
-    :import_batch(ledger, file) => commands.import_batch(ledger.path(), file.path(), file.text())
-    :pair(ledger) => commands.pair(ledger.path())
-    :report(ledger, options) => commands.report(ledger.path(), format(options.json))
+    :import_batch(ledger, file) =>
+      commands.import_batch(folder_path(ledger), file.path(), file.text())
+    :pair(ledger) => commands.pair(folder_path(ledger))
+    :report(ledger, options) => commands.report(folder_path(ledger), format(options.json))
     :due(ledger, date, options) =>
-      commands.due(ledger.path(), date, options.all, format(options.json))
-    :explain(ledger, id) => commands.explain(ledger.path(), id)
-    :status(ledger) => commands.status(ledger.path())
+      commands.due(folder_path(ledger), date, options.all, format(options.json))
+    :explain(ledger, id) => commands.explain(folder_path(ledger), id)
+    :status(ledger) => commands.status(folder_path(ledger))
   }
 }
 
