@@ -62,8 +62,11 @@ pub fn batch(text: Str) -> List<Row> {
 fn read_rows(text: Str) -> List<Row> {
   claim if succeeds { has_distinct_ids(result) }
 
+  // The header is checked first, since a stray quote there can make its names seem to repeat.
+  var first = csv.reader(text, ',')
+  if first.next() { check_quotes(first, first.row.size) }
+
   var reader = csv.named_reader(text, ',')
-  check_quotes(reader, reader.names)
   reader.rename_columns(name => name.trim().lower_ascii())
   for column in columns {
     if not reader.names.any(name => name == column) {
@@ -86,19 +89,19 @@ fn read_rows(text: Str) -> List<Row> {
 fn next_row(edit reader: csv.Reader) -> Bool {
   has_row = reader.next() catch e {
     // Stray quotes in two different columns also leave a row with the wrong number of cells.
-    if e.kind is :wrong_cell_count { check_quotes(reader, reader.row) }
+    if e.kind is :wrong_cell_count { check_quotes(reader, reader.names.size) }
     fail e
   }
 
-  if has_row { check_quotes(reader, reader.row) }
+  if has_row { check_quotes(reader, reader.names.size) }
   has_row
 }
 
 // Two stray quotes make one cell of all that's between them. If that takes in a row, the cell has
 // the row's commas and a line break.
-fn check_quotes(row: csv.Reader, cells: [Text]) {
-  for text in cells {
-    if text.bytes.count(byte => byte == ',') >= row.names.size - 1
+fn check_quotes(row: csv.Reader, column_count: Int) {
+  for text in row.row {
+    if text.bytes.count(byte => byte == ',') >= column_count - 1
         and (text.has('\n') or text.has('\r')) {
       fail bad_row(row, "a quote may be stray, since a cell seems to hold other rows")
     }

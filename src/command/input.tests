@@ -106,6 +106,11 @@ test "wherever two stray quotes fall, a batch has all its rows or is refused" {
   expect rows.map(row => row.record.id) == ["c1", "c2", "c3"]
 }
 
+test "a stray quote in the header is reported, even if the cells after it repeat" {
+  text = "\"note,fee,tax,{header}ok\",0,0,{good_row}"
+  expect batch(text) fails BadLine(bad) and bad == BadLine { line: 1, problem: stray_quote }
+}
+
 test "a cell is refused just if it has a line break and as many commas as the header" {
   extra_columns = each(1..=3)
   commas = each(0..=10)
