@@ -23,6 +23,8 @@ pub fn read(folder: Path) -> Ledger { change(folder, _ => none) }
 // Saves the entry that `decide` returns, if any, and returns the ledger with it applied. Other
 // commands wait for their turn.
 pub fn change<E>(folder: Path, decide: fn(Ledger) -> Entry? fails E) -> Ledger {
+  claim commit.calls.size <= 1
+
   folders.check_link(folder)
   _lock = io.lock("{folder}/") catch io.Error { reason: :missing | :not_folder, .. } {
     fail Problem.no_ledger
@@ -34,6 +36,8 @@ pub fn change<E>(folder: Path, decide: fn(Ledger) -> Entry? fails E) -> Ledger {
 
 // Like `change`, but starts a ledger if there's none.
 pub fn start_or_change(folder: Path, entry: Entry) -> Ledger {
+  claim commit.calls.size <= 1
+
   folders.check_link(folder)
   folders.make_private(folder)
   _lock = io.lock("{folder}/")
