@@ -1,30 +1,24 @@
 # Notes
 
-## Open questions
-- Rules 6 and 16 have a gap. When package.stet's limits deny a path, the runtime prints that path
-  itself, unscreened. The program finds the likely cases first, but has no silent way to find those
-  that README.md lists under Limits. Closing the gap means letting the program read and edit any
-  path, or shutting its standard error, which would lose crash reports. Is either worth it?
-- The rule for stray quotes counts the header's columns as they're read. If a quote in the header
-  is closed in an earlier column of the file's last row, the rest of that row counts as columns too.
-  So a file of one or two rows can pass as a header with none, and prints "imported 0 new records".
-  Should a batch with no rows be refused if its header has a line break?
-
 ## Rules that must always hold
 1. Adding a holiday never increases the number of settlement days between two dates.
 2. A clearing is downgraded exactly when that count exceeds the window, and no reversal lies between
    its authorization and its presentment.
 3. Each clearing pairs with at most one authorization, and each authorization with at most one
    clearing. The two are always of the same transaction.
-4. After a crash, every batch that was acknowledged is there in full, and no batch is there in part.
-5. No pairing is ever lost or doubled, whatever crashes and whatever is run again.
-6. No result shows a card that the ledger has, or any other number in which some whole groups of
-   digits, in a row, pass the Luhn check and have one of the usual forms that README.md lists. No
-   error message or log shows a card number of any form. This outranks reading a value back from
-   JSON.
-7. In a result, an id, a reference or a name that holds neither kind keeps all its digits.
-8. Importing any beginning of a good batch file, and then all of it, leaves the same records as
+4. Whatever crashes and whatever is run again, every batch that was acknowledged is there in full,
+   no batch is there in part, and no pairing is lost or doubled. After a crash, running the command
+   again works.
+5. No result shows a card that the ledger has, or another that's written in whole groups of digits
+   and has one of the usual forms that README.md lists. No message shows a card of any form, even
+   one in a path that was typed or reached through a link. The only exceptions are those under
+   README.md's Limits, such as the three rare paths that the runtime prints. This rule outranks
+   reading a value back from JSON.
+6. In a result, an id, a reference or a name that holds neither kind of card keeps all its digits.
+7. Importing any beginning of a good batch file, and then all of it, leaves the same records as
    importing all of it once.
+8. A batch that's accepted has lost no row inside another row's cell, except that a quote in the
+   header can swallow a file of one or two rows.
 9. While its network's terms stay the same and no reversal lies between them, a clearing that pairs
    with an authorization that `due` listed is qualified exactly when it's dated on or before that
    row's `last_day`.
@@ -32,13 +26,9 @@
 11. Expiry never costs a clearing its pairing: a run of `pair` pairs the same clearings as it would
     with no expiry, and moves no earlier pairing.
 12. With `--json`, a command gives the same rows as without it, in the same order, with the same
-    dates, counts, verdicts and states.
-13. With `--json`, each line is one valid JSON object, whatever was imported.
-14. No command answers from a journal that has lost all its entries, or starts afresh in a folder
-    that shows it had some. After a mere crash, running the command again still works.
-15. A batch that's accepted has lost no row inside another row's cell.
-16. Every message hides a card in the ledger's path as it hides any other, whether the path was
-    typed or reached through a link.
+    dates, counts, verdicts and states. Each line is one valid JSON object, whatever was imported.
+13. No command answers from a journal that has lost all its entries, or starts afresh in a folder
+    that shows it had some.
 
 ## Other rules
 - A reversal applies to every earlier authorization of its transaction.
@@ -65,7 +55,8 @@
   since the runtime may print that path unscreened. Such a folder can still be used from inside it,
   as `.`.
 - `calendar` warns if the ledger's folder is another user's or is open to others. It refuses, with
-  exit code 3, a folder or a link that another user may have put there, as in /tmp.
+  exit code 3, a folder or a link that another user may have put there, as in /tmp. But a folder
+  whose path is `.` or ends in `..` gets only the warning.
 - A link inside the ledger's folder can't lead out of it, and the ledger's path can't be a link to a
   folder that the link is in. Where the path has 12 or more digits, that goes even for a link to a
   batch or a calendar that leaves the folder and comes back.

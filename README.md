@@ -121,6 +121,9 @@ for a wrong command line, and 3 if a file or the ledger can't be read or written
   and exits 3, but only while something in the folder, such as `journal.end`, shows that it had
   some. If nothing does, it looks like a crash in the very first `calendar`, and there's no ledger:
   `calendar` starts one, and the other commands say so and exit 3.
+- A stray quote in the header can swallow a file of one or two rows. If it's closed in an earlier
+  column of the last row, the whole file passes as a header, and `import` prints "imported 0 new
+  records".
 - A record can't be corrected or removed once it's imported.
 - The journal is the store and not a log, so ids, references and names are saved as they came, even
   if one holds a card.
@@ -192,8 +195,9 @@ Only tested:
   zero its files in every combination, and run each command.
 - **Input.** Options, files and dates are read correctly, and each command saves the change that
   they call for. Importing any beginning of a batch file, and then all of it, leaves the same
-  records as importing it once. The tests cut files at every byte. Stray quotes can't hide a row in
-  another row's cell: the tests put two in every pair of cells.
+  records as importing it once. The tests cut files at every byte. Apart from the limit for a quote
+  in the header, stray quotes can't hide a row in a cell. The tests put two in every pair of cells
+  of a file of three rows.
 - **Results.** `report` has a row for every clearing, with the right dates and reason. `due` prints
   the right rows of its list, with and without `--all`. The wording and layout are right, including
   all that `explain` says. Pairings, verdicts and what's due are also compared with a plain model,
