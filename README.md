@@ -111,11 +111,18 @@ for a wrong command line, and 3 if a file or the ledger can't be read or written
 ## Limits
 
 - A reversal with no re-authorization excuses any delay. Such a verdict has the reason `reversed`.
+- A reversal applies to every earlier authorization of its transaction, even a re-authorization that
+  was made seconds before it. So reversing one of an order's several authorizations can leave a
+  clearing unpaired.
+- A clearing whose time is given as 00:00 doesn't pair with an authorization later that day.
 - Pairings stay final, even if a reversal arrives after `pair`, and the order of import breaks a
   tie. So list a reversal before a re-authorization that has the same time.
 - With no expiry, if a monthly charge keeps its reference, one missed clearing makes each later one
   pair with the month before. With one, a very late clearing may take a newer charge's
   authorization.
+- Expiry never downgrades a clearing, so an authorization that `due` calls `expired` may still
+  qualify.
+- A calendar that has run out gives no warning. Later holidays then count as settlement days.
 - Verdicts aren't frozen. A holiday, a window or a reversal that's loaded later can change one.
 - If the journal has lost all its entries, every command says that it's damaged, changes nothing
   and exits 3, but only while something in the folder, such as `journal.end`, shows that it had
@@ -124,6 +131,10 @@ for a wrong command line, and 3 if a file or the ledger can't be read or written
 - A stray quote in the header can swallow a file of one or two rows. If it's closed in an earlier
   column of the last row, the whole file passes as a header, and `import` prints "imported 0 new
   records".
+- A no-break space isn't trimmed, so a reference that ends in one doesn't match the same reference
+  without it.
+- The CSV can put a ' inside a cell, so `a;=1` is printed as `a;'=1`, and it drops the CR of a CR LF
+  in a cell. `--json` does neither.
 - A record can't be corrected or removed once it's imported.
 - The journal is the store and not a log, so ids, references and names are saved as they came, even
   if one holds a card.
@@ -143,6 +154,7 @@ for a wrong command line, and 3 if a file or the ledger can't be read or written
   second and 600 MB. `report` takes about a second, or up to three if ids or references have 12 or
   more digits, since each has to be searched for cards. `due` takes about as long for each row.
   `--json` adds up to a third to the time, and about 250 MB for each million rows.
+- Nothing can be archived, so a ledger only grows. A command that runs out of memory exits 102.
 
 ## What's proved, and what's tested
 
