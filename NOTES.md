@@ -31,41 +31,33 @@
     that shows it had some.
 
 ## Other rules
-- A reversal applies to every earlier authorization of its transaction.
 - Records with the same date and time count in the order they were imported, except that clearings
-  come after the others.
-- A pairing stays even if a better authorization is imported later, or the expiry changes.
-- `--expiry` reads its number as `--window` does, so `+7` and `007` are 7. One that's too large for
-  a signed 64-bit integer exits 2.
-- With a window of 0, an authorization that's later than `due`'s date is `urgent`, and not `open`.
-- A reversal at the very time of presentment lies between authorization and presentment.
-- Amounts play no part in pairing. A batch's other columns are ignored, and aren't saved. But all of
-  the file must be UTF-8, and no two columns may have the same name.
-- A batch whose last line doesn't end is refused for that before anything else is checked, even if
-  it's empty or isn't UTF-8.
-- In the rule for stray quotes, a line break is a LF or a CR, and a cell is judged before the spaces
-  around it are dropped.
+  come after the others. So a reversal at the very time of presentment lies between authorization
+  and presentment.
 - Times count to the millisecond, and finer digits are dropped.
+- Networks, references and ids are compared exactly, apart from the spaces around them.
 - A card must have 12 to 19 digits and a correct Luhn check digit, which also catches swapped
   columns. Spaces and dashes in it are ignored.
-- Networks, references and ids are compared exactly, apart from the spaces around them.
-- An id that appears twice in a file, or that the ledger has for a different record, refuses the
-  batch. A batch with no new records isn't listed by `status`.
-- A ledger's path is refused if it has a valid card number of any form in whole groups of digits,
-  since the runtime may print that path unscreened. Such a folder can still be used from inside it,
-  as `.`.
-- `calendar` warns if the ledger's folder is another user's or is open to others. It refuses, with
-  exit code 3, a folder or a link that another user may have put there, as in /tmp. But a folder
-  whose path is `.` or ends in `..` gets only the warning.
+- Amounts play no part in pairing. A batch's other columns are ignored, and aren't saved. But all of
+  the file must be UTF-8, and no two columns may have the same name.
+- A batch whose last line doesn't end is refused for that before anything else in it is checked,
+  even if it's empty or isn't UTF-8.
+- In the rule for stray quotes, a line break is a LF or a CR, and a cell is judged before the spaces
+  around it are dropped.
+- An id that appears twice in a file refuses the batch, even if the two rows are the same.
+- A batch with no new records isn't listed by `status`.
+- `--expiry` reads its number as `--window` does, so `+7` and `007` are 7. One that's too large for
+  a signed 64-bit integer exits 2.
+- A folder whose path is refused for having a card in it can still be used from inside it, as `.`.
 - A link inside the ledger's folder can't lead out of it, and the ledger's path can't be a link to a
   folder that the link is in. Where the path has 12 or more digits, that goes even for a link to a
   batch or a calendar that leaves the folder and comes back.
-- Without `--json`, a control character in a value is printed as U+FFFD. So is a line break, except
-  in `report` and `due`, which quote the cell.
 - In CSV, `report` and `due` put a ' before a cell that a spreadsheet would run as a formula or
-  change as a number.
-- `--json` escapes all the characters that would otherwise be printed as U+FFFD. Those include DEL,
-  U+0080 to U+009F, the line and paragraph separators, and marks that change the direction of text.
+  change as a number. They go by the value as it was before any card in it was starred.
+- Without `--json`, a control character in a value is printed as U+FFFD. So is a line break, except
+  in `report` and `due`, which quote the cell. `--json` escapes all such characters. They include
+  DEL, U+0080 to U+009F, the line and paragraph separators, and marks that change the direction of
+  text.
 - With `--json`, cards are sought in a value as it reads back, so the letters and digits of an
   escape neither split a card nor make one up.
 - In a value that has a card starred, digits of other scripts that are left are printed as ASCII.

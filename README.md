@@ -101,9 +101,10 @@ id, 2 for a wrong command line, and 3 if a file or the ledger can't be read or w
   without the option keeps the network's expiry, even with `--replace`.
 - **Batches** are CSV, with the seven columns of the example above in any order. Dates and times are
   by the network's clock, and an id is unique across the ledger. One bad line refuses the whole
-  batch. A record that the ledger already has is skipped. The last line must end in a line feed, or
-  the file is refused, since it may be cut short. A file that's cut between rows is accepted, and is
-  completed by importing it again once it's whole.
+  batch. A record that the ledger already has is skipped, but a different record with the same id is
+  a bad line. The last line must end in a line feed, or the file is refused, since it may be cut
+  short. A file that's cut between rows is accepted, and is completed by importing it again once
+  it's whole.
 - **Stray quotes** can make one cell out of several rows. So a batch is refused if any cell, in any
   column or in the header, holds both a line break and at least as many commas as separate the
   header's columns (six, for seven columns). The message names the line where that row begins.
