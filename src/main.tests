@@ -1,108 +1,21 @@
-// These tests run the real main on a simulated machine.
+// Tests of the program as a whole. Those of each subject are in end_to_end/.
 import bytes
 import csv
 import json
+import shlex
+import unicode
 import server/scenarios {
   CommandResult, check_all_or_nothing, check_concurrent, power_loss, read_file_bytes, remove_file,
   run_command, write_file,
 }
-import shlex
-import unicode
-import ./matching/book { Pairing }
 import ./matching/card
+import ./matching/book { Pairing }
 import ./matching/record { Kind, Record }
 import ./matching/samples { CardSize, TwoDigits, sample, transaction, valid_number }
 import ./storage/ledger { Batch, Entry }
-
-const header = "kind,id,network,card,reference,date,time\n"
-
-// 15 January 2027 is a Friday, and the Monday after it is a holiday.
-const friday = header + """
-  authorization,a1,visa,4111111111111111,order-1,2027-01-15,09:00:00
-  authorization,a2,visa,5555555555554444,order-2,2027-01-15,10:00:00
-  authorization,a3,visa,4111111111111111,order-3,2027-01-15,11:00:00
-  authorization,a4,visa,4111111111111111,order-4,2027-01-15,12:00:00
-
-  """
-
-const later = header + """
-  reversal,r3,visa,4111111111111111,order-3,2027-01-19,08:00:00
-  reversal,r4,visa,4111111111111111,order-4,2027-01-19,08:30:00
-  authorization,a5,visa,4111111111111111,order-4,2027-01-19,08:30:00
-  clearing,c1,visa,4111111111111111,order-1,2027-01-20,18:00:00
-  clearing,c2,visa,5555555555554444,order-2,2027-01-21,18:00:00
-  clearing,c3,visa,4111111111111111,order-3,2027-01-21,18:00:00
-  clearing,c4,visa,4111111111111111,order-4,2027-01-21,18:00:00
-  clearing,c5,visa,4111111111111111,order-5,2027-01-21,18:00:00
-
-  """
-
-// Runs a test's commands on a machine whose ledger, in books/, knows one network.
-fn with_ledger(scene: fn()) {
-  scenarios.run(main, autostart: false, () => {
-    write_file("holidays", "2027-01-18\n")
-    write_file("friday", friday)
-    write_file("later", later)
-    expect run_command("calendar books visa holidays --window 2") == CommandResult {
-      stdout: "network visa: window of 2 settlement days, 1 holiday\n",
-      stderr: "journal: journal wasn't in books, so a new empty one was created there\n",
-    }
-
-    scene()
-  })
-}
-
-fn output_of(command: Str) -> Text {
-  result = run_command(command)
-  expect (result.exit_code, result.stderr[..]) == (0, "")
-  result.stdout
-}
-
-fn failure(exit_code: Int, message: Str) -> CommandResult {
-  CommandResult { exit_code, stderr: "clearing: {message}\n" }
-}
-
-test "a calendar adds to the last one, unless it replaces it" with scenarios {
-  with_ledger(() => {
-    write_file("more", "2027-01-01\n2027-02-15\n")
-    _ = output_of("calendar books visa more --window 3")
-    expect output_of("status books").lines()[0]
-      == "network visa: window of 3 settlement days, 3 holidays"
-    _ = output_of("calendar books visa more --window 1 --replace")
-    expect output_of("status books").lines()[0]
-      == "network visa: window of 1 settlement day, 2 holidays"
-  })
-}
-
-test "a network keeps its expiry until a calendar gives another" with scenarios {
-  with_ledger(() => {
-    for (options, ending) in [
-      ("--expiry 7", ", expiry after 7 days"),
-      ("", ", expiry after 7 days"),
-      ("--replace", ", expiry after 7 days"),
-      ("--expiry 1", ", expiry after 1 day"),
-      ("--expiry never", ""),
-      ("", ""),
-      ("--expiry 0", ", expiry after 0 days"),
-    ] {
-      line = "network visa: window of 2 settlement days, 1 holiday{ending}\n"
-      expect output_of("calendar books visa holidays --window 2 {options}") == line
-      expect output_of("status books").starts_with(line)
-    }
-
-    expect output_of("calendar books amex holidays --window 2").ends_with("1 holiday\n")
-  })
-}
-
-test "an expiry is a whole number from 0, or never" with scenarios {
-  with_ledger(() => {
-    for typed in ["-1", "1.5", "7d", "Never", "unlimited", "''", "' 7'"] {
-      expect run_command("calendar books visa holidays --window 2 --expiry {typed}")
-        == failure(2, "--expiry must be a whole number from 0, or never (see --help)")
-    }
-
-    expect run_command("calendar books visa holidays --window 2 --expiry").exit_code == 2
-  })
+import ./end_to_end/helpers {
+  all_commands, commands_that_need_a_ledger, failure, friday, header, later, no_ledger, one_order,
+  output_of, stray_quote, verdicts, with_batches, with_expiry, with_ledger,
 }
 
 test "a card that's typed as an expiry is hidden, and the numbers beside it aren't" with scenarios {
@@ -160,7 +73,7 @@ test "every command does the same, however the ledger's path is spelled" with sc
   spelling = each("", "./", "books/../") + "odd" + each("", "/", "/.", "/./", "//.", "/./.")
   with_ledger(() => {
     // The commands are run before there's a ledger, and after.
-    for command in all_commands[..] + all_commands[..] {
+    for command in all_commands + all_commands {
       plain = run_command(command.replace("LEDGER", "plain"))
       odd = run_command(command.replace("LEDGER", spelling))
       expect (odd.exit_code, odd.stdout[..]) == (plain.exit_code, plain.stdout[..])
@@ -177,120 +90,6 @@ test "whatever fails, a calendar is loaded in full or not at all" with scenarios
   })
 }
 
-test "a batch that's sent again adds only what's new" with scenarios {
-  with_ledger(() => {
-    expect output_of("import books friday") == "imported 4 new records, and had 0 already\n"
-    expect output_of("import books friday") == "imported 0 new records, and had 4 already\n"
-    write_file("longer", friday + "clearing,c1,visa,4111111111111111,order-1,2027-01-20,18:00\n")
-    expect output_of("import books longer") == "imported 1 new record, and had 4 already\n"
-    expect output_of("status books")
-      .contains("\nbatch 1: 4 records from friday\nbatch 2: 1 record from longer\n")
-  })
-}
-
-test "one bad line refuses the whole batch" with scenarios {
-  with_ledger(() => {
-    _ = output_of("import books friday")
-    before = output_of("status books")
-    write_file("bad", later.replace("c5,visa", "c5,vsia"))
-    expect run_command("import books bad")
-      == failure(1, "line 9: the network has no calendar, so load one first")
-    write_file("bad", later.replace("c5", "a1"))
-    expect run_command("import books bad")
-      == failure(1, "line 9: the ledger has a different record with this id")
-    expect output_of("status books") == before
-  })
-}
-
-fn cut_short(line: Int) -> CommandResult {
-  failure(1, "line {line}: the last line doesn't end, so the file may be cut short")
-}
-
-test "a batch that's cut in its last cell is refused, and can be sent again" with scenarios {
-  with_ledger(() => {
-    write_file("cut.csv", one_order.trim_suffix("23\n"))
-    expect run_command("import books cut.csv") == cut_short(3)
-    write_file("day.csv", one_order)
-    expect output_of("import books day.csv") == "imported 2 new records, and had 0 already\n"
-  })
-}
-
-// A cut can fall in a character, or after a line break that doesn't end a row. Part of the last
-// cell may be valid by itself.
-test "any beginning of a batch and then all of it leaves what all of it would" with scenarios {
-  (columns, first, second) = each(
-    ("time,id,reference", "10:00,c1,\"é\n1\"", "10:00,c2,order-12"),
-    ("reference,time,id", "r,10:00,c12", "r,10:00,c1"),
-    ("id,reference,time", "c1,r,10:00:05", "c2,r,10:00:05.25"),
-  )
-
-  ending = each("\n", "\r\n")
-  shared = "clearing,visa,4111111111111111,2027-01-05"
-  head = "kind,network,card,date,{columns}{ending}"
-  to_first = "{head}{shared},{first}{ending}"
-  to_blank = to_first + ending
-  whole = "{to_blank}{shared},{second}{ending}"
-  row_ends = [head.size, to_first.size, to_blank.size, whole.size]
-  with_ledger(() => {
-    write_file("whole", whole)
-    _ = output_of("import books whole")
-    report = output_of("report books")
-    for size in 0..=whole.size {
-      beginning = whole.bytes[..size]
-      write_file("cut", beginning)
-      _ = run_command("calendar {size} visa holidays --window 2")
-      result = run_command("import {size} cut")
-      _ = output_of("import {size} whole")
-      expect output_of("report {size}") == report
-
-      expect result.exit_code == if row_ends.has(size) { 0 } else { 1 }
-      if not beginning.ends_with("\n") { expect result == cut_short(beginning.split('\n').count()) }
-    }
-  })
-}
-
-fn with_notes(notes: [Str]) -> Text {
-  var batch = header.replace("\n", ",note\n")
-  for index, note in notes {
-    batch.add("authorization,a{index + 1},visa,4111111111111111,order-{index + 1},")
-    batch.add("2027-01-19,10:00:00,{note}\n")
-  }
-
-  batch
-}
-
-fn stray_quote(line: Int) -> CommandResult {
-  failure(1, "line {line}: a quote may be stray, since a cell seems to hold other rows")
-}
-
-test "stray quotes can't swallow rows, and other quoted cells are imported" with scenarios {
-  with_ledger(() => {
-    write_file("stray.csv", with_notes([`"`, "ok", `"`, "ok"]))
-    expect run_command("import books stray.csv") == stray_quote(2)
-    write_file("day.csv", with_notes([
-      "\"a,b,c,d\ne,f,g,h\"",
-      `"a,b,c,d,e,f,g,h"`,
-      `"TV, 55"" wide"`,
-      "ok",
-    ]))
-    expect output_of("import books day.csv") == "imported 4 new records, and had 0 already\n"
-    write_file(
-      "references.csv",
-      header + """
-        clearing,c1,visa,4111111111111111,order-1,2027-01-20,18:00:00
-        clearing,c2,visa,4111111111111111,"order-2,2027-01-20,18:00:00
-        clearing,c3,visa,4111111111111111,order-3",2027-01-20,18:00:00
-
-        """,
-    )
-    expect run_command("import books references.csv") == stray_quote(3)
-    expect output_of("status books").lines()[1..] == [
-      "batch 1: 4 records from day.csv",
-      "0 pairings in all, with 0 clearings and 4 authorizations unpaired",
-    ]
-  })
-}
-
 test "a ledger opens even if it has a value that a batch is refused for" with scenarios {
   reference = "order-2,2027-01-20,18:00:00\nclearing,c3,visa,,order-3"
   clearing = Record {
@@ -300,14 +99,7 @@ test "a ledger opens even if it has a value that a batch is refused for" with sc
 
   with_ledger(() => {
     append_to_journal(bytes.encode(Entry.batch(Batch { name: "old", records: [clearing] })))
-    expect cells_of(output_of("report books --json")).1[2] == reference
-  })
-}
-
-test "a batch that ends, but isn't UTF-8, can't be read" with scenarios {
-  with_ledger(() => {
-    write_file("odd", friday.bytes.replace("order-1", [0xe9]))
-    expect run_command("import books odd") == failure(3, "\"odd\": it isn't UTF-8 text")
+    expect json.parse(output_of("report books --json")).at("reference").text() == reference
   })
 }
 
@@ -357,7 +149,7 @@ test "a card number isn't shown, wherever it's typed" with scenarios {
 }
 
 // No record has the second number as its card.
-test "nor is one that's grouped by any mark, or that the ledger doesn't know" with scenarios {
+test "a card isn't shown if any mark groups it, even if the ledger doesn't know it" with scenarios {
   groups: [Str; 4] = each(["4111", "1111", "1111", "1111"], ["5555", "5555", "5555", "4444"])
   typed = groups.join(each("", "/", ",", "\t", "\n", "\"", "\u{a0}"))
   cell = "\"{typed.replace("\"", "\"\"")}\""
@@ -397,7 +189,7 @@ fn shows_digits_of(result: CommandResult, groups: [Str]) -> Bool {
   groups.any(group => (result.stdout + result.stderr).contains(group.last_bytes(3)))
 }
 
-test "nor is one that's typed in full-width digits" with scenarios {
+test "a card isn't shown if it's typed in full-width digits" with scenarios {
   with_ledger(() => {
     write_file("odd", later.replace("order-1", "４１１１１１１１１１１１１１１１"))
     _ = output_of("import books odd")
@@ -583,13 +375,6 @@ const long_numbers = """
 
   """
 
-const one_order = """
-  kind,id,network,card,date,time,reference
-  authorization,a1,visa,4111111111111111,2027-01-04,10:00:00,order-123
-  clearing,c1,visa,4111111111111111,2027-01-05,10:00:00,order-123
-
-  """
-
 test "ordinary ids, references and names are shown, and cards aren't" with scenarios {
   with_ledger(() => {
     write_file("day.csv", one_order)
@@ -638,23 +423,6 @@ test "ordinary ids, references and names are shown, and cards aren't" with scena
       """
   })
 }
-
-fn with_batches(scene: fn()) {
-  with_ledger(() => {
-    for batch in ["friday", "later"] { _ = output_of("import books {batch}") }
-    scene()
-  })
-}
-
-const verdicts = """
-  clearing,network,reference,presented,authorization,authorized,settlement_days,window,verdict,reason
-  c1,visa,order-1,2027-01-20,a1,2027-01-15,2,2,qualified,in_window
-  c2,visa,order-2,2027-01-21,a2,2027-01-15,3,2,downgraded,late
-  c3,visa,order-3,2027-01-21,a3,2027-01-15,3,2,qualified,reversed
-  c4,visa,order-4,2027-01-21,a5,2027-01-19,2,2,qualified,in_window
-  c5,visa,order-5,2027-01-21,,,,,unpaired,
-
-  """
 
 test "each clearing is paired once, and gets its verdict" with scenarios {
   with_batches(() => {
@@ -803,7 +571,7 @@ test "a verdict is explained, from either side of its pairing" with scenarios {
   })
 }
 
-test "a batch's first and last records are said to be from it" with scenarios {
+test "explain names the right batch for a batch's first and last records" with scenarios {
   with_batches(() => {
     expect output_of("explain books a1").contains("authorization a1, from batch 1\n")
     expect output_of("explain books a4").contains("authorization a4, from batch 1\n")
@@ -813,7 +581,7 @@ test "a batch's first and last records are said to be from it" with scenarios {
 }
 
 // Authorization a2 is on Friday the 15th, and its clearing on Thursday the 21st.
-test "the holidays that are listed are those that would have been counted" with scenarios {
+test "explain lists just the holidays that would have been counted" with scenarios {
   with_batches(() => {
     _ = output_of("pair books")
     write_file("more", ["22", "21", "16", "15", "14"].map(day => "2027-01-{day}\n").join(""))
@@ -837,7 +605,7 @@ test "a verdict is explained by its own network's calendar" with scenarios {
   })
 }
 
-test "the lack of a verdict is explained" with scenarios {
+test "explain says why a record has no verdict" with scenarios {
   with_batches(() => {
     for (id, start) in [
       ("c1", "There's no verdict, as clearing c1 is unpaired.\nThe next run of pair will pair it."),
@@ -859,39 +627,6 @@ test "the lack of a verdict is explained" with scenarios {
     }
 
     expect run_command("explain books c9") == failure(1, "no record has that id")
-  })
-}
-
-const lapsing = header + """
-  authorization,g1,visa,4111111111111111,gym,2026-12-14,09:00:00
-  authorization,g2,visa,4111111111111111,gym,2027-01-14,09:00:00
-  clearing,c1,visa,4111111111111111,gym,2027-01-15,18:00:00
-  authorization,h1,visa,4111111111111111,hotel,2026-12-21,09:00:00
-  authorization,h2,visa,4111111111111111,hotel,2027-01-04,09:00:00
-  clearing,c2,visa,4111111111111111,hotel,2027-01-19,18:00:00
-  authorization,s1,visa,4111111111111111,split,2027-01-12,09:00:00
-  authorization,s2,visa,4111111111111111,split,2027-01-18,09:00:00
-  clearing,c3,visa,4111111111111111,split,2027-01-19,18:00:00
-  authorization,a1,visa,4111111111111111,order-1,2027-01-21,09:00:00
-  authorization,a2,visa,4111111111111111,order-2,2027-01-20,09:00:00
-  authorization,a3,visa,4111111111111111,ref 5555555555554444,2027-01-19,17:00:00
-  authorization,a4,visa,4111111111111111,order-4,2027-01-13,09:00:00
-  authorization,a5,visa,4111111111111111,order-5,2027-01-12,23:59:59
-  authorization,v1,visa,4111111111111111,order-6,2027-01-11,09:00:00
-  reversal,r1,visa,4111111111111111,order-6,2027-01-19,08:30:00
-  authorization,v2,visa,4111111111111111,order-6,2027-01-19,08:30:00
-  authorization,v3,visa,4111111111111111,order-7,2027-01-20,09:00:00
-  reversal,r2,visa,4111111111111111,order-7,2027-01-20,09:05:00
-
-  """
-
-fn with_expiry(scene: fn()) {
-  with_ledger(() => {
-    expect output_of("calendar books visa holidays --window 2 --expiry 7")
-      == "network visa: window of 2 settlement days, 1 holiday, expiry after 7 days\n"
-    write_file("lapsing", lapsing)
-    expect output_of("import books lapsing") == "imported 19 new records, and had 0 already\n"
-    scene()
   })
 }
 
@@ -917,7 +652,7 @@ test "a missed clearing doesn't downgrade the next, and the pairing stays" with 
 const due_header =
   "authorization,network,reference,authorized,settlement_days,window,last_day,state\n"
 
-test "with --all, every unpaired authorization is listed, and nothing is saved" with scenarios {
+test "due --all lists every unpaired authorization, and saves nothing" with scenarios {
   with_expiry(() => {
     before = output_of("status books")
     expect output_of("due books 2027-01-20 --all") == due_header + """
@@ -941,7 +676,7 @@ test "with --all, every unpaired authorization is listed, and nothing is saved" 
   })
 }
 
-test "without it, only those to chase are listed, by the current calendar" with scenarios {
+test "plain due lists only the authorizations to chase, by the current calendar" with scenarios {
   with_expiry(() => {
     if each(true, false) { _ = output_of("pair books") }
     write_file("more", "2027-01-18\n2027-01-21\n")
@@ -1081,7 +816,7 @@ test "with no rows, --json prints nothing, and it changes no error" with scenari
   })
 }
 
-test "the other commands don't take --json" with scenarios {
+test "no command but report and due takes --json" with scenarios {
   with_batches(() => {
     for command in [
       "calendar books visa holidays --window 2",
@@ -1276,17 +1011,6 @@ fn journal_files() -> List<List<u8>?> {
   ["0", "1", "end", "torn"].map(ending => read_file_bytes("books/journal.{ending}"))
 }
 
-// Each command, with the ledger's path left out. The last is the only one that can start a ledger.
-const all_commands: [Str; 7] = [
-  "import LEDGER friday",
-  "pair LEDGER",
-  "report LEDGER",
-  "due LEDGER 2027-01-21 --json",
-  "explain LEDGER c1",
-  "status LEDGER",
-  "calendar LEDGER visa holidays --window 2",
-]
-
 // The entries are in one of the journal's two files, and move to the other after a crash.
 test "whatever the journal loses, a command has all its entries or changes nothing" with scenarios {
   (from_entries, from_spare, from_end) =
@@ -1321,8 +1045,6 @@ test "a torn entry that was set aside shows that an empty journal is damaged" wi
   })
 }
 
-const no_ledger = "there's no ledger in that folder. Loading a calendar starts one"
-
 test "with no sign of an entry there's no ledger, until a calendar starts one" with scenarios {
   with_ledger(() => {
     status = output_of("status books")
@@ -1338,7 +1060,7 @@ test "with no sign of an entry there's no ledger, until a calendar starts one" w
     lose("books/journal.1", second)
     remove_file("books/journal.end")
     files = journal_files()
-    for command in all_commands[..6] {
+    for command in commands_that_need_a_ledger {
       expect run_command(command.replace("LEDGER", "books")) == failure(3, no_ledger)
       expect journal_files() == files
     }
