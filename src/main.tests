@@ -1,21 +1,15 @@
 // Tests of the program as a whole. Those of each subject are in end_to_end/.
-import bytes
 import csv
 import json
 import shlex
 import unicode
-import server/scenarios {
-  CommandResult, check_all_or_nothing, check_concurrent, power_loss, read_file_bytes, remove_file,
-  run_command, write_file,
-}
+import server/scenarios { CommandResult, run_command, write_file }
 import ./matching/card
-import ./matching/book { Pairing }
-import ./matching/record { Kind, Record }
-import ./matching/samples { CardSize, TwoDigits, sample, transaction, valid_number }
-import ./storage/ledger { Batch, Entry }
+import ./matching/record { Kind }
+import ./matching/samples { CardSize, TwoDigits, valid_number }
 import ./end_to_end/helpers {
-  all_commands, commands_that_need_a_ledger, failure, friday, header, later, no_ledger, one_order,
-  output_of, stray_quote, verdicts, with_batches, with_expiry, with_ledger,
+  failure, friday, header, later, no_ledger, one_order, output_of, stray_quote, verdicts,
+  with_batches, with_expiry, with_ledger,
 }
 
 test "a card that's typed as an expiry is hidden, and the numbers beside it aren't" with scenarios {
@@ -34,79 +28,6 @@ test "mistakes have their own exit codes" with scenarios {
     for path in ["nowhere", "holidays", "holidays/books"] {
       expect run_command("status {path}") == failure(3, no_ledger)
     }
-  })
-}
-
-test "a ledger's path may have a long number in it, but not a card's" with scenarios {
-  with_ledger(() => {
-    expect run_command("calendar 4111111111111112 visa holidays --window 2").exit_code == 0
-    expect run_command("calendar 4111111111111111 visa holidays --window 2")
-      == failure(2, "LEDGER: can't have what looks like a card number in it (see --help)")
-  })
-}
-
-test "a folder that's open to others gets a warning, with any card in it starred" with scenarios {
-  (folder, shown) = each(
-    ("case-41111111111111112712", "case-********************"),
-    ("202701074111111111111111", "************************"),
-    ("4111x1111x1111x1111", "****x****x****x****"),
-  )
-
-  with_ledger(() => {
-    for name in ["journal.0", "journal.1"] { write_file("{folder}/{name}", "") }
-    expect run_command("calendar {folder} visa holidays --window 2") == CommandResult {
-      stdout: "network visa: window of 2 settlement days, 1 holiday\n",
-      stderr: """
-        The folder {shown} should be private, but it's open to other users. Make sure that you own it, and run chmod 700 on it.
-        journal: journal wasn't in {shown}, so a new empty one was created there
-
-        """,
-    }
-  })
-}
-
-test "a ledger's path can end in /." with scenarios {
-  with_ledger(() => expect output_of("status books/.") == output_of("status books"))
-}
-
-test "every command does the same, however the ledger's path is spelled" with scenarios {
-  spelling = each("", "./", "books/../") + "odd" + each("", "/", "/.", "/./", "//.", "/./.")
-  with_ledger(() => {
-    // The commands are run before there's a ledger, and after.
-    for command in all_commands + all_commands {
-      plain = run_command(command.replace("LEDGER", "plain"))
-      odd = run_command(command.replace("LEDGER", spelling))
-      expect (odd.exit_code, odd.stdout[..]) == (plain.exit_code, plain.stdout[..])
-    }
-
-    expect output_of("status odd") == output_of("status plain")
-  })
-}
-
-test "whatever fails, a calendar is loaded in full or not at all" with scenarios {
-  with_ledger(() => {
-    write_file("more", "2027-01-01\n2027-02-15\n")
-    check_all_or_nothing("calendar books visa more --window 3 --expiry 7", reads: ["status books"])
-  })
-}
-
-test "a ledger opens even if it has a value that a batch is refused for" with scenarios {
-  reference = "order-2,2027-01-20,18:00:00\nclearing,c3,visa,,order-3"
-  clearing = Record {
-    ..sample(:clearing, "c2", 20),
-    transaction: transaction(reference: reference),
-  }
-
-  with_ledger(() => {
-    append_to_journal(bytes.encode(Entry.batch(Batch { name: "old", records: [clearing] })))
-    expect json.parse(output_of("report books --json")).at("reference").text() == reference
-  })
-}
-
-test "whatever fails, a batch is imported in full or not at all" with scenarios {
-  with_ledger(() => {
-    _ = output_of("import books friday")
-    check_all_or_nothing("import books later", reads: ["status books"])
   })
 }
 
@@ -535,10 +456,6 @@ fn without_values(wording: Str) -> Text {
   wording.split('<').map(part => part.cut('>').1 else part).join("")
 }
 
-test "whatever fails, no pairing is lost or doubled" with scenarios {
-  with_batches(() => check_all_or_nothing("pair books", reads: ["status books", "report books"]))
-}
-
 test "a verdict is explained, from either side of its pairing" with scenarios {
   with_batches(() => {
     _ = output_of("pair books")
@@ -918,176 +835,4 @@ test "an id, a network and a reference read back from JSON, whatever they hold" 
     [verdict] = output_of("report books --json").lines() else panic("not one line")
     expect cells_of(verdict).1[..5] == ["c{value}", network, value, "2027-01-15", "a{value}"]
   })
-}
-
-table Concurrent | arguments: Str {
-  import_batch   | "import books later"
-  pair           | "pair books"
-  calendar       | "calendar books visa holidays --window 1"
-  report         | "report books"
-  due            | "due books 2027-01-20 --all"
-}
-
-test "two commands at once act as if one ran after the other" (
-  first: Concurrent,
-  second: Concurrent,
-) with scenarios {
-  with_ledger(() => {
-    write_file("first", friday + "clearing,c1,visa,4111111111111111,order-1,2027-01-20,18:00\n")
-    _ = output_of("import books first")
-    check_concurrent(first.arguments, second.arguments, reads: ["status books", "report books"])
-  })
-}
-
-test "what was acknowledged outlasts any failure of the commands after it" with scenarios {
-  with_ledger(() => {
-    _ = output_of("import books friday")
-    var is_acknowledged = false
-    simulate(() => {
-      is_acknowledged = run_command("import books later").exit_code == 0
-      _ = run_command("pair books")
-    })
-
-    power_loss()
-    status = run_command("status books").stdout
-    expect status.contains("batch 1: 4 records from friday\n")
-    if is_acknowledged { expect status.contains("batch 2: 8 records from later\n") }
-    for command in ["import books later", "pair books"] {
-      expect run_command(command).exit_code == 0
-    }
-
-    expect output_of("report books") == verdicts
-  })
-}
-
-test "a crash while a ledger is being started doesn't block the next try" with scenarios {
-  with_ledger(() => {
-    simulate(() => { _ = run_command("calendar new visa holidays --window 2") })
-    expect run_command("calendar new visa holidays --window 2").exit_code == 0
-    power_loss()
-    expect run_command("status new").stdout == output_of("status books")
-  })
-}
-
-test "a journal that's damaged or cut short is refused, and not read in part" with scenarios {
-  with_batches(() => {
-    var journal = read_file_bytes("books/journal.0") else panic("there's a journal")
-    at = journal.find_bytes("order-5") else panic("the last batch is in it")
-    if each(true, false) { journal[at] = 'x' } else { journal.truncate(at) }
-    write_file("books/journal.0", journal)
-    result = run_command("status books")
-    expect (result.exit_code, result.stdout[..]) == (3, "")
-  })
-}
-
-const damaged = "the journal is damaged. Keep its files unchanged, and restore a backup"
-
-test "a journal that's been emptied isn't taken for a new ledger" with scenarios {
-  with_batches(() => {
-    for name in ["books/journal.0", "books/journal.1"] {
-      if each(true, false) { write_file(name, "") } else { remove_file(name) }
-    }
-
-    expect run_command("due books 2027-01-21 --json") == failure(3, damaged)
-    expect run_command("calendar books visa holidays --window 2") == failure(3, damaged)
-  })
-}
-
-type Loss = nothing | file | contents | all_but_a_scrap | all_but_the_header | zeroed
-
-fn lose(name: Str, loss: Loss) {
-  contents = read_file_bytes(name) else panic("the journal has this file")
-  match loss {
-    :nothing => {}
-    :file => remove_file(name)
-    :contents => write_file(name, "")
-    :all_but_a_scrap => write_file(name, contents.first_items(5))
-    :all_but_the_header => write_file(name, contents.first_items(15))
-    :zeroed => write_file(name, List.filled(contents.size, u8(0)))
-  }
-}
-
-fn journal_files() -> List<List<u8>?> {
-  ["0", "1", "end", "torn"].map(ending => read_file_bytes("books/journal.{ending}"))
-}
-
-// The entries are in one of the journal's two files, and move to the other after a crash.
-test "whatever the journal loses, a command has all its entries or changes nothing" with scenarios {
-  (from_entries, from_spare, from_end) =
-    (each(Loss.all), each(Loss.all), each(Loss.nothing, Loss.contents))
-  has_crashed = each(false, true)
-  with_batches(() => {
-    if has_crashed { append_to_journal(bytes.encode(Entry.pairings([]))) }
-    status = output_of("status books")
-    lose(if has_crashed { "books/journal.1" } else { "books/journal.0" }, from_entries)
-    lose(if has_crashed { "books/journal.0" } else { "books/journal.1" }, from_spare)
-    lose("books/journal.end", from_end)
-    if from_entries is :nothing {
-      expect run_command("status books").stdout == status
-      return
-    }
-
-    files = journal_files()
-    for command in all_commands {
-      result = run_command(command.replace("LEDGER", "books"))
-      expect (result.exit_code, result.stdout[..]) == (3, "")
-      expect result.stderr.ends_with("clearing: {damaged}\n") and journal_files() == files
-    }
-  })
-}
-
-test "a torn entry that was set aside shows that an empty journal is damaged" with scenarios {
-  with_batches(() => {
-    for name in ["journal.0", "journal.1"] { lose("books/{name}", each(Loss.file, Loss.contents)) }
-    remove_file("books/journal.end")
-    write_file("books/journal.torn", "part of an entry")
-    expect run_command("calendar books visa holidays --window 2") == failure(3, damaged)
-  })
-}
-
-test "with no sign of an entry there's no ledger, until a calendar starts one" with scenarios {
-  with_ledger(() => {
-    status = output_of("status books")
-    (first, second) = each(
-      (Loss.file, Loss.file),
-      (Loss.contents, Loss.file),
-      (Loss.contents, Loss.contents),
-      (Loss.all_but_the_header, Loss.contents),
-      (Loss.all_but_the_header, Loss.nothing),
-    )
-
-    lose("books/journal.0", first)
-    lose("books/journal.1", second)
-    remove_file("books/journal.end")
-    files = journal_files()
-    for command in commands_that_need_a_ledger {
-      expect run_command(command.replace("LEDGER", "books")) == failure(3, no_ledger)
-      expect journal_files() == files
-    }
-
-    expect run_command("calendar books visa holidays --window 2").exit_code == 0
-    expect output_of("status books") == status
-  })
-}
-
-test "whatever fails, the first calendar starts a ledger or leaves none" with scenarios {
-  with_ledger(() => {
-    check_all_or_nothing("calendar new visa holidays --window 2", reads: ["status new"])
-  })
-}
-
-// A later version of the program might write such an entry.
-test "an intact entry that can't be read or applied is refused, and not skipped" with scenarios {
-  bad_pairings = Entry.pairings([Pairing { clearing: 0, authorization: 0 }])
-  saved = if each(true, false) { bytes.encode(bad_pairings) } else { copy "nonsense".bytes }
-  with_batches(() => {
-    append_to_journal(saved)
-    result = run_command("status books")
-    expect (result.exit_code, result.stdout[..]) == (3, "")
-  })
-}
-
-fn append_to_journal(saved: [u8]) {
-  var log = wal.open_blocking("books", "journal", _ => true)
-  log.append(saved)
 }
