@@ -118,6 +118,13 @@ test "with no sign of an entry there's no ledger, until a calendar starts one" w
   })
 }
 
+test "two empty files are no ledger, even by a path that ends in /." with scenarios {
+  with_ledger(() => {
+    for name in ["blank/journal.0", "blank/journal.1"] { write_file(name, "") }
+    expect run_command("due blank/. 2027-01-22") == failure(3, no_ledger)
+  })
+}
+
 // A later version of the program might write such an entry.
 test "an intact entry that can't be read or applied is refused, and not skipped" with scenarios {
   bad_pairings = Entry.pairings([Pairing { clearing: 0, authorization: 0 }])

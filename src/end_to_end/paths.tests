@@ -10,6 +10,13 @@ test "a ledger's path may have a long number in it, but not a card's" with scena
   })
 }
 
+test "a ledger's path is refused if it has a card in groups" with scenarios {
+  with_ledger(() => {
+    expect run_command("status dispute-4111-1111-1111-1111")
+      == failure(2, "LEDGER: can't have what looks like a card number in it (see --help)")
+  })
+}
+
 test "a folder that's open to others gets a warning, with any card in it starred" with scenarios {
   (folder, shown) = each(
     ("case-41111111111111112712", "case-********************"),
