@@ -2,16 +2,9 @@
 # Imports every character in a reference, and reads it back with another language's JSON parser.
 import csv
 import json
-import os
-import subprocess
 import unicodedata
 
-PROGRAM = os.environ["PROGRAM"]
-
-
-def run(*arguments):
-    return subprocess.run([PROGRAM, *arguments], check=True, stdout=subprocess.PIPE).stdout.decode()
-
+from program import run
 
 # Letters keep digits from making up a card of a usual form, and spaces from being trimmed.
 chars = [chr(code) for code in range(0x110000) if not 0xD800 <= code <= 0xDFFF]

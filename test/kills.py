@@ -1,10 +1,10 @@
 #!/usr/bin/env python3
 # Imports and pairs 400,000 records with the built program, killing it all along the way.
-import os
 import subprocess
 import time
 
-PROGRAM = os.environ["PROGRAM"]
+from program import PROGRAM, run
+
 BATCHES = 4
 ORDERS = 50_000  # in each batch, with an authorization and a clearing for each
 KILLS = 8  # for each command
@@ -31,10 +31,6 @@ def expected_row(order):
     days = order % 5
     verdict = "downgraded,late" if days > 2 else "qualified,in_window"
     return f"c{order},visa,order-{order},2027-01-{18 + days},a{order},2027-01-15,{days},2,{verdict}"
-
-
-def run(*arguments):
-    return subprocess.run([PROGRAM, *arguments], check=True, stdout=subprocess.PIPE, text=True).stdout
 
 
 # Runs the command on the ledger "calm" to learn its time and its outcome, and then on "killed".

@@ -4,17 +4,12 @@
 import itertools
 import os
 import shutil
-import subprocess
 import tempfile
 
-PROGRAM = os.environ["PROGRAM"]
+from program import attempt, run
+
 CASE = "case-41111111111111112712"  # a card and its expiry date
 STRANGER = 54321  # another user's id
-
-
-def run(top, command):
-    result = subprocess.run([PROGRAM, *command.split()], cwd=top, capture_output=True, text=True)
-    return result.returncode, result.stdout + result.stderr
 
 
 def folder(mode):
@@ -103,7 +98,7 @@ os.umask(0o022)
 os.mkdir("sample")
 with open("sample/holidays", "w") as file:
     file.write("2027-01-18\n")
-assert run("sample", "calendar books visa holidays --window 2")[0] == 0
+run("calendar", "sample/books", "visa", "sample/holidays", "--window", "2")
 
 leaks = []
 for thing, owner, (place, typed), ending in itertools.product(THINGS, OWNERS, PLACES, ENDINGS):
@@ -111,7 +106,7 @@ for thing, owner, (place, typed), ending in itertools.product(THINGS, OWNERS, PL
 
     # The commands meet the thing as it is, and then as `calendar` left it.
     for command in COMMANDS[::-1] + COMMANDS[1:]:
-        _, printed = run(top, command.format(typed + ending))
+        printed = attempt(*command.format(typed + ending).split(), cwd=top)
         if "1111" in printed:
             leaks.append(f"{command.format(typed + ending)}, with {thing} of {owner}: {printed}")
     shutil.rmtree(top)

@@ -6,10 +6,12 @@ import subprocess
 import textwrap
 from pathlib import Path
 
+from program import PROGRAM
+
 PROJECT = Path(__file__).resolve().parent.parent
 
 os.mkdir("out")
-os.symlink(os.environ["PROGRAM"], "out/clearing")
+os.symlink(PROGRAM, "out/clearing")
 os.symlink(PROJECT / "examples", "examples")
 
 # A command's output is the indented or blank lines that follow it, up to the next command.

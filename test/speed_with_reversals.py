@@ -1,19 +1,15 @@
 #!/usr/bin/env python3
 # Puts 450,000 records in one transaction, as a terminal's test card with a fixed reference would.
 # No command may slow down, wherever the reversals fall and whatever order the records come in.
-import os
 import random
-import subprocess
+from functools import partial
 
-PROGRAM = os.environ["PROGRAM"]
+import program
+
 ORDERS = 150_000
 SECONDS = 30  # for a command that should take about one
 
-
-def run(*arguments):
-    return subprocess.run(
-        [PROGRAM, *arguments], check=True, stdout=subprocess.PIPE, text=True, timeout=SECONDS
-    ).stdout
+run = partial(program.run, timeout=SECONDS)
 
 
 def line(kind, order, day):

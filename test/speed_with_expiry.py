@@ -1,18 +1,14 @@
 #!/usr/bin/env python3
 # Lists and pairs two million records of one transaction, whose oldest authorizations have expired.
 # Neither that nor a huge window may slow a command down.
-import os
-import subprocess
+from functools import partial
 
-PROGRAM = os.environ["PROGRAM"]
+import program
+
 ORDERS = 500_000  # on each of the days below
 SECONDS = 60  # for a command that should take about three
 
-
-def run(*arguments):
-    return subprocess.run(
-        [PROGRAM, *arguments], check=True, stdout=subprocess.PIPE, text=True, timeout=SECONDS
-    ).stdout
+run = partial(program.run, timeout=SECONDS)
 
 
 def load_calendar(window):
