@@ -24,7 +24,7 @@ pub fn load_calendar(
   expiry: Expiry?,
 ) -> Screened {
   folders.check_input(folder, file)
-  holidays = input.holidays(io.read_text(file))
+  holidays = input.holidays(input.as_text(file, io.read(file)))
   load = CalendarLoad { network, window, holidays, replaces, expiry }
   ledger = journal.start_or_change(folder, :calendar(load))
   screen(ledger, [reports.network_line(network, ledger.networks[network])])
@@ -33,7 +33,7 @@ pub fn load_calendar(
 // Records that the ledger has already are skipped, so it's safe to run this again after a crash.
 pub fn import_batch(folder: Path, file: Path, name: Str) -> Screened {
   folders.check_input(folder, file)
-  rows = read_batch(file)
+  rows = input.batch(file, io.read(file))
   var added = 0
   ledger = journal.change(folder, before => {
     records = new_records(before, rows)
@@ -42,12 +42,6 @@ pub fn import_batch(folder: Path, file: Path, name: Str) -> Screened {
   })
 
   screen(ledger, [reports.import_line(added, rows.size - added)])
-}
-
-fn read_batch(file: Path) -> List<Row> {
-  contents = io.read(file)
-  input.check_last_line(contents)
-  input.batch(contents.utf8() else fail io.error(file, :not_utf8))
 }
 
 fn new_records(ledger: Ledger, rows: [Row]) -> List<Record> {

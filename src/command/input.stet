@@ -1,11 +1,19 @@
 // Reads the files that the user gives. A message never repeats what a file holds, since that may be
 // a card number.
 import csv
+import io
 import time { Date, TimeOfDay }
 import /src/matching/card
 import /src/matching/record { Kind, Record, Transaction }
 
 pub data BadLine { line: Int, problem: Text }
+
+// `file` is where the contents came from, for the message.
+pub fn as_text(file: Path, contents: [u8]) -> Str {
+  from contents
+
+  contents.utf8() else fail io.error(file, :not_utf8)
+}
 
 // One date on each line. A # starts a comment.
 pub fn holidays(text: Str) -> List<Date> {
@@ -30,16 +38,6 @@ fn with_lf_endings(text: Str) -> Text {
   plain
 }
 
-// A batch has no count or trailer, so only its last line feed shows that its last cell is whole.
-// This takes bytes, since a file may be cut in the middle of a character.
-pub fn check_last_line(contents: [u8]) {
-  if contents.ends_with("\n") { return }
-  fail BadLine {
-    line: contents.count(byte => byte == '\n') + 1,
-    problem: "the last line doesn't end, so the file may be cut short",
-  }
-}
-
 pub data Row { line: Int, record: Record }
 
 const columns: [Str; 7] = ["kind", "id", "network", "card", "reference", "date", "time"]
@@ -51,29 +49,11 @@ pub spec fn has_distinct_ids(rows: [Row]) -> Bool {
 }
 
 // A CSV file with a header. Its columns may come in any order, and others are ignored.
-pub fn batch(text: Str) -> List<Row> {
+pub fn batch(file: Path, contents: [u8]) -> List<Row> {
   claim if succeeds { has_distinct_ids(result) }
 
-  read_rows(text) catch csv.ParseError(e) {
-    fail BadLine { line: e.line, problem: "{e.kind.message()}" }
-  }
-}
-
-fn read_rows(text: Str) -> List<Row> {
-  claim if succeeds { has_distinct_ids(result) }
-
-  // The header is checked first, since a stray quote there can make its names seem to repeat.
-  var first = csv.reader(text, ',')
-  if first.next() { check_quotes(first, first.row.size) }
-
-  var reader = csv.named_reader(text, ',')
-  reader.rename_columns(name => name.trim().lower_ascii())
-  for column in columns {
-    if not reader.names.any(name => name == column) {
-      fail BadLine { line: reader.line, problem: "there's no column named {column}" }
-    }
-  }
-
+  check_last_line(contents)
+  var reader = read_header(as_text(file, contents))
   var rows = List<Row>(), ids = Set<Text>()
   while next_row(edit reader) {
     invariant has_distinct_ids(rows) and every row in rows { ids.has(row.record.id) }
@@ -86,26 +66,62 @@ fn read_rows(text: Str) -> List<Row> {
   rows
 }
 
-fn next_row(edit reader: csv.Reader) -> Bool {
-  has_row = reader.next() catch e {
-    // Stray quotes in two different columns also leave a row with the wrong number of cells.
-    if e.kind is :wrong_cell_count { check_quotes(reader, reader.names.size) }
-    fail e
+// A batch has no count or trailer, so only its last line feed shows that its last cell is whole.
+// This takes bytes, since a file may be cut in the middle of a character.
+fn check_last_line(contents: [u8]) {
+  if contents.ends_with("\n") { return }
+  fail BadLine {
+    line: contents.count(byte => byte == '\n') + 1,
+    problem: "the last line doesn't end, so the file may be cut short",
+  }
+}
+
+// Returns a reader for the rows below the header.
+fn read_header(text: Str) -> csv.Reader {
+  // A stray quote can make the header's names seem to repeat, and `named_reader` would refuse them
+  // before they could be looked at. So the header is first read as an ordinary row.
+  var unnamed = csv.reader(text, ',')
+  _ = next_row(edit unnamed)
+
+  var reader = csv.named_reader(text, ',') catch e { fail bad_csv(e) }
+  reader.rename_columns(name => name.trim().lower_ascii()) catch e { fail bad_csv(e) }
+  for column in columns {
+    if not reader.names.any(name => name == column) {
+      fail bad_row(reader, "there's no column named {column}")
+    }
   }
 
-  if has_row { check_quotes(reader, reader.names.size) }
+  reader
+}
+
+// Every row is read by this, the header included. It returns false at the end of the file.
+fn next_row(edit reader: csv.Reader) -> Bool {
+  // Stray quotes in two different columns also leave a row with the wrong number of cells. The
+  // quotes are then the better thing to report.
+  var wrong_count: csv.ParseError? = none
+  has_row = reader.next() catch e {
+    if e.kind is not :wrong_cell_count { fail bad_csv(e) }
+    wrong_count = e
+    true
+  }
+
+  if has_row and seems_to_hold_rows(reader) {
+    fail bad_row(reader, "a quote may be stray, since a cell seems to hold other rows")
+  }
+
+  if wrong_count is some(e) { fail bad_csv(e) }
   has_row
 }
 
 // Two stray quotes make one cell of all that's between them. If that takes in a row, the cell has
 // the row's commas and a line break.
-fn check_quotes(row: csv.Reader, column_count: Int) {
-  for text in row.row {
-    if text.bytes.count(byte => byte == ',') >= column_count - 1
-        and (text.has('\n') or text.has('\r')) {
-      fail bad_row(row, "a quote may be stray, since a cell seems to hold other rows")
-    }
-  }
+fn seems_to_hold_rows(row: csv.Reader) -> Bool {
+  is_header = row.names.is_empty()
+  commas_in_a_row = (if is_header { row.row.size } else { row.names.size }) - 1
+  row.row.any(
+    text => text.bytes.count(byte => byte == ',') >= commas_in_a_row
+      and (text.has('\n') or text.has('\r'))
+  )
 }
 
 fn read_record(row: csv.Reader) -> Record {
@@ -129,3 +145,5 @@ fn cell(row: csv.Reader, column: Str) -> Str {
 }
 
 fn bad_row(row: csv.Reader, problem: Str) -> BadLine { BadLine { line: row.line, problem } }
+
+fn bad_csv(e: csv.ParseError) -> BadLine { BadLine { line: e.line, problem: "{e.kind.message()}" } }

@@ -43,13 +43,18 @@ test "every line's holiday is read, and a mistake has its line's number" (
 const header = "kind,id,network,card,reference,date,time\n"
 const good_row = "clearing,c1,visa,4111111111111111,order-1,2027-01-04,12:00:00\n"
 
+fn rows_of(text: Str) -> List<Row> {
+  batch("day.csv", text) catch io.Error(_) { panic("a Str is UTF-8") }
+}
+
 test "columns are found by name, and cells are trimmed" {
-  rows = batch("""
+  rows = rows_of("""
     Time, Date, amount, reference, card, network, id, kind
     12:00, 2027-01-04, 9.99, order-1, 4111 1111 1111 1111, visa, c1, clearing
+
     """)
   expect rows == [Row { line: 2, record: sample(:clearing, "c1", 4) }]
-  expect batch(header).is_empty()
+  expect rows_of(header).is_empty()
 }
 
 test "a mistake is reported with its line" {
@@ -64,15 +69,32 @@ test "a mistake is reported with its line" {
     ("order-1", "\"order-1", "a quote isn't closed"),
   )
 
-  expect batch(header + good_row + good_row.replace(right, wrong)) fails BadLine(bad)
+  expect rows_of(header + good_row + good_row.replace(right, wrong)) fails BadLine(bad)
     and bad == BadLine { line: 3, problem }
 }
 
 test "a file needs its header" {
-  expect batch(each("", good_row)) fails BadLine {
+  expect rows_of(each("\n", good_row)) fails BadLine {
     line: 1,
     problem: "there's no column named kind",
   }
+}
+
+test "a last line that doesn't end is refused before anything else in the batch" {
+  (text, line) = each(("", 1), ("no header", 1), (header + good_row.trim_suffix("\n"), 2))
+  expect batch("day.csv", concat([text, each([], [0xe9])])) fails BadLine(bad)
+    and bad == BadLine { line, problem: "the last line doesn't end, so the file may be cut short" }
+}
+
+test "a repeated name or a wrong number of cells is reported with its line" {
+  (text, line, kind) = each(
+    (header.replace("\n", ",id\n"), 1, csv.ErrorKind.duplicate_column),
+    (header.replace("\n", ", ID\n"), 1, csv.ErrorKind.duplicate_column),
+    (header + "clearing,c1\n", 2, csv.ErrorKind.wrong_cell_count),
+    (header + good_row.replace("\n", ",note\n"), 2, csv.ErrorKind.wrong_cell_count),
+  )
+
+  expect rows_of(text) fails BadLine(bad) and bad == BadLine { line, problem: "{kind.message()}" }
 }
 
 const stray_quote = "a quote may be stray, since a cell seems to hold other rows"
@@ -93,7 +115,7 @@ test "wherever two stray quotes fall, a batch has all its rows or is refused" {
     text.add(if (at + 1) % width == 0 { ending } else { "," })
   }
 
-  rows = batch(text) catch bad {
+  rows = rows_of(text) catch bad {
     // Quotes that are less than a row apart only give their row too few cells. One in the header
     // that's closed in an earlier column adds columns, so its cell may have too few commas.
     if last - first >= width and (first >= width or last % width >= first) {
@@ -108,7 +130,7 @@ test "wherever two stray quotes fall, a batch has all its rows or is refused" {
 
 test "a stray quote in the header is reported, even if the cells after it repeat" {
   text = "\"note,fee,tax,{header}ok\",0,0,{good_row}"
-  expect batch(text) fails BadLine(bad) and bad == BadLine { line: 1, problem: stray_quote }
+  expect rows_of(text) fails BadLine(bad) and bad == BadLine { line: 1, problem: stray_quote }
 }
 
 test "a cell is refused just if it has a line break and as many commas as the header" {
@@ -121,9 +143,9 @@ test "a cell is refused just if it has a line break and as many commas as the he
   text = header.replace("\n", "{more}{name}\n")
     + good_row.replace("\n", "{more}{note}\n").replace("order-1", reference)
   if not line_break.is_empty() and commas >= 6 + extra_columns {
-    expect batch(text) fails BadLine(bad) and bad == BadLine { line, problem: stray_quote }
+    expect rows_of(text) fails BadLine(bad) and bad == BadLine { line, problem: stray_quote }
   } else {
-    expect batch(text).size == 1
+    expect rows_of(text).size == 1
   }
 }
 
@@ -131,5 +153,9 @@ test "a damaged batch is read, or refused without showing its card" (at: u8, new
   var damaged = copy (header + good_row).bytes
   index = Int(at) % damaged.size
   if new_byte is some(byte) { damaged[index] = byte } else { damaged.truncate(index) }
-  _ = batch(damaged.utf8_lossy()) catch bad { expect not bad.problem.contains("1111") }
+
+  // With a line feed added, a batch that was cut gets past the check of its last line.
+  _ = rows_of(damaged.utf8_lossy() + each("", "\n")) catch bad {
+    expect not bad.problem.contains("1111")
+  }
 }
