@@ -84,6 +84,16 @@ test "whatever the journal loses, a command has all its entries or changes nothi
   })
 }
 
+test "of a damaged journal, only one that's cut short gets advice on going on" with scenarios {
+  with_batches(() => {
+    lose("books/journal.0", :all_but_the_header)
+    [advice, _] = run_command("status books").stderr.lines() else panic("not two lines")
+    expect advice.contains("is cut short") and advice.contains("remove journal.end")
+    lose("books/journal.0", :all_but_a_scrap)
+    expect run_command("status books") == failure(3, damaged)
+  })
+}
+
 test "a torn entry that was set aside shows that an empty journal is damaged" with scenarios {
   with_batches(() => {
     for name in ["journal.0", "journal.1"] { lose("books/{name}", each(Loss.file, Loss.contents)) }

@@ -1,4 +1,6 @@
 // The ledger's path, and the folder that it names.
+import file_details
+import io
 import server/scenarios { CommandResult, run_command, write_file }
 import ./helpers { all_commands, failure, output_of, with_ledger }
 
@@ -34,6 +36,43 @@ test "a folder that's open to others gets a warning, with any card in it starred
 
         """,
     }
+  })
+}
+
+test "a planted folder is refused, unless its path ends in .." with scenarios {
+  with_ledger(() => {
+    io.make_folders("public/theirs/below")
+    file_details.chmod("public", 0o1777)
+    file_details.chown("public/theirs", 54321, none)
+    expect run_command("calendar public/theirs visa holidays --window 2").exit_code == 3
+    result = run_command("calendar public/theirs/below/.. visa holidays --window 2")
+    expect result.exit_code == 0 and result.stderr.contains("should be private")
+  })
+}
+
+fn with_link_to_its_own_folder(scene: fn()) {
+  with_ledger(() => {
+    file_details.make_symlink(".", "here")
+    scene()
+  })
+}
+
+const link_denied = "\"here\": access is denied"
+
+test "no command takes a link to a folder that the link is in" with scenarios {
+  with_link_to_its_own_folder(() => {
+    for command in all_commands {
+      expect run_command(command.replace("LEDGER", "here")) == failure(3, link_denied)
+    }
+  })
+}
+
+test "a missing file is reported before a bad link, unless it's behind that link" with scenarios {
+  command = each("import here FILE", "calendar here visa FILE --window 2")
+  with_link_to_its_own_folder(() => {
+    expect run_command(command.replace("FILE", "missing"))
+      == failure(3, "\"missing\": no such file or folder")
+    expect run_command(command.replace("FILE", "here/missing")) == failure(3, link_denied)
   })
 }
 
