@@ -5,6 +5,7 @@ limits src/main.stet
   may edit $1
   may read args
   only src/main may use Stdout, Console
+  only src/storage/ may use files  // So a batch or a calendar is read through folders.stet.
   nobody may use io.make_private_folders  // Its messages show the path unscreened.
 
 // The layers. Each can import only the ones that have an entry here, and never in a cycle.

@@ -9,8 +9,8 @@ import ./command/commands
 import ./command/input { BadLine }
 import ./command/listing { Format }
 import ./command/screening { Screened, ScreenedLog }
-import ./matching/card
 import ./matching/expiry { Days, Expiry }
+import ./storage/folders { LedgerPath }
 import ./storage/journal
 
 // No command prints its result before the journal is safe on disk, or writes to it in another way.
@@ -25,24 +25,15 @@ claim before journal.commit(ledger, change) {
 // Pairs card authorizations with their clearings, and says which qualify for the better fee rate.
 type Command =
   // load a network's holidays
-  | calendar(ledger: Folder, network: Network, file: cli.File, CalendarOptions)
-  | import_batch(ledger: Folder, file: cli.File)  // add a batch of records
-  | pair(ledger: Folder)                          // pair clearings with their authorizations
-  | report(ledger: Folder, ReportOptions)         // print every clearing's verdict, as CSV
-  | due(ledger: Folder, date: Date, DueOptions)   // list what's still to be presented, as CSV
-  | explain(ledger: Folder, id: Text)             // say why a clearing got its verdict
-  | status(ledger: Folder)                        // list the networks and batches
+  | calendar(ledger: LedgerPath, network: Network, file: cli.File, CalendarOptions)
+  | import_batch(ledger: LedgerPath, file: cli.File)  // add a batch of records
+  | pair(ledger: LedgerPath)                          // pair clearings with their authorizations
+  | report(ledger: LedgerPath, ReportOptions)         // print every clearing's verdict, as CSV
+  | due(ledger: LedgerPath, date: Date, DueOptions)   // list what's still to be presented, as CSV
+  | explain(ledger: LedgerPath, id: Text)             // say why a clearing got its verdict
+  | status(ledger: LedgerPath)                        // list the networks and batches
 
 Command is cli.Cli { import_batch as "import" }
-
-// The runtime may print the ledger's path in a message of its own, which can't be screened.
-type Folder = cli.File
-  where not card.is_in(it.text()), "can't have what looks like a card number in it"
-
-// A Path that ends in "/." can't have a name added to it. With one more slash, the dot is dropped.
-fn folder_path(ledger: Folder) -> Path {
-  if ledger.text().ends_with("/.") { "{ledger.setting()}/" } else { ledger.path() }
-}
 
 type Network = Text where not it.is_empty() and it == it.trim(), "can't be blank or padded"
 
@@ -93,21 +84,19 @@ fn run(command: Command) -> Screened {
 
   match command {
     :calendar(ledger, network, file, options) => commands.load_calendar(
-      folder_path(ledger),
+      ledger,
       network,
       file.path(),
       options.window,
       options.replace,
       options.expiry?.value,
     )
-    :import_batch(ledger, file) =>
-      commands.import_batch(folder_path(ledger), file.path(), file.text())
-    :pair(ledger) => commands.pair(folder_path(ledger))
-    :report(ledger, options) => commands.report(folder_path(ledger), format(options.json))
-    :due(ledger, date, options) =>
-      commands.due(folder_path(ledger), date, options.all, format(options.json))
-    :explain(ledger, id) => commands.explain(folder_path(ledger), id)
-    :status(ledger) => commands.status(folder_path(ledger))
+    :import_batch(ledger, file) => commands.import_batch(ledger, file.path(), file.text())
+    :pair(ledger) => commands.pair(ledger)
+    :report(ledger, options) => commands.report(ledger, format(options.json))
+    :due(ledger, date, options) => commands.due(ledger, date, options.all, format(options.json))
+    :explain(ledger, id) => commands.explain(ledger, id)
+    :status(ledger) => commands.status(ledger)
   }
 }
 

@@ -1,7 +1,6 @@
 // The commands. Each returns what to print, once everything that it describes is safe on disk.
-import io
 import time { Date }
-import /src/storage/folders
+import /src/storage/folders { LedgerPath }
 import /src/storage/journal
 import /src/storage/ledger { Batch, CalendarLoad, Ledger }
 import ./explanation
@@ -16,24 +15,23 @@ import ./screening { Screened, screen }
 pub data UnknownId {}
 
 pub fn load_calendar(
-  folder: Path,
+  path: LedgerPath,
   network: Str,
   file: Path,
   window: Size,
   replaces: Bool,
   expiry: Expiry?,
 ) -> Screened {
-  folders.check_input(folder, file)
-  holidays = input.holidays(input.as_text(file, io.read(file)))
+  (folder, holidays) =
+    folders.check_and_read(path, file, contents => input.holidays(input.as_text(file, contents)))
   load = CalendarLoad { network, window, holidays, replaces, expiry }
   ledger = journal.start_or_change(folder, :calendar(load))
   screen(ledger, [reports.network_line(network, ledger.networks[network])])
 }
 
 // Records that the ledger has already are skipped, so it's safe to run this again after a crash.
-pub fn import_batch(folder: Path, file: Path, name: Str) -> Screened {
-  folders.check_input(folder, file)
-  rows = input.batch(file, io.read(file))
+pub fn import_batch(path: LedgerPath, file: Path, name: Str) -> Screened {
+  (folder, rows) = folders.check_and_read(path, file, contents => input.batch(file, contents))
   var added = 0
   ledger = journal.change(folder, before => {
     records = new_records(before, rows)
@@ -73,9 +71,9 @@ fn new_records(ledger: Ledger, rows: [Row]) -> List<Record> {
   records
 }
 
-pub fn pair(folder: Path) -> Screened {
+pub fn pair(path: LedgerPath) -> Screened {
   var added = 0
-  ledger = journal.change(folder, before => {
+  ledger = journal.change(folders.check(path), before => {
     pairings = pairing.propose(before.book, before.networks)
     added = pairings.size
     if pairings.is_empty() { none } else { :pairings(pairings) }
@@ -84,23 +82,23 @@ pub fn pair(folder: Path) -> Screened {
   screen(ledger, reports.pair_lines(ledger.book, added))
 }
 
-pub fn report(folder: Path, format: Format) -> Screened {
-  ledger = journal.read(folder)
+pub fn report(path: LedgerPath, format: Format) -> Screened {
+  ledger = journal.read(folders.check(path))
   reports.verdicts(ledger, format).screen(ledger)
 }
 
-pub fn due(folder: Path, on: Date, lists_all: Bool, format: Format) -> Screened {
-  ledger = journal.read(folder)
+pub fn due(path: LedgerPath, on: Date, lists_all: Bool, format: Format) -> Screened {
+  ledger = journal.read(folders.check(path))
   reports.still_due(ledger, on, lists_all, format).screen(ledger)
 }
 
-pub fn explain(folder: Path, id: Str) -> Screened {
-  ledger = journal.read(folder)
+pub fn explain(path: LedgerPath, id: Str) -> Screened {
+  ledger = journal.read(folders.check(path))
   position = ledger.book.find(id) else fail UnknownId {}
   screen(ledger, explanation.explain(ledger, position))
 }
 
-pub fn status(folder: Path) -> Screened {
-  ledger = journal.read(folder)
+pub fn status(path: LedgerPath) -> Screened {
+  ledger = journal.read(folders.check(path))
   screen(ledger, reports.status(ledger))
 }

@@ -26,6 +26,6 @@ test "a folder is refused just if the library would refuse it, whoever owns what
 
   Fs.user = each(0, 7)
   Process.user.answer_next(Fs.user)
-  expect is_denied(() => make_private("parent/books"))
+  expect is_denied(() => Folder { path: "parent/books" }.prepare())
     == is_denied(() => io.make_private_folders("parent/books"))
 }

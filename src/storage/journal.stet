@@ -7,7 +7,7 @@ import error
 import io
 import tasks
 import server/wal
-import ./folders
+import ./folders { Folder }
 import ./ledger { Entry, Ledger }
 
 const log_name = "journal"
@@ -18,31 +18,29 @@ pub table Problem | message: Str {
   unconfirmed     | "the disk didn't confirm the journal. It's safe to run the command again"
 }
 
-pub fn read(folder: Path) -> Ledger { change(folder, _ => none) }
+pub fn read(folder: Folder) -> Ledger { change(folder, _ => none) }
 
 // Saves the entry that `decide` returns, if any, and returns the ledger with it applied. Other
 // commands wait for their turn.
-pub fn change<E>(folder: Path, decide: fn(Ledger) -> Entry? fails E) -> Ledger {
+pub fn change<E>(folder: Folder, decide: fn(Ledger) -> Entry? fails E) -> Ledger {
   claim commit.calls.size <= 1
 
-  folders.check_link(folder)
-  _lock = io.lock("{folder}/") catch io.Error { reason: :missing | :not_folder, .. } {
+  _lock = folder.lock() catch io.Error { reason: :missing | :not_folder, .. } {
     fail Problem.no_ledger
   }
 
-  if not is_started(folder) { fail Problem.no_ledger }
-  with_log(folder, decide)
+  if not is_started(folder.path) { fail Problem.no_ledger }
+  with_log(folder.path, decide)
 }
 
 // Like `change`, but starts a ledger if there's none.
-pub fn start_or_change(folder: Path, entry: Entry) -> Ledger {
+pub fn start_or_change(folder: Folder, entry: Entry) -> Ledger {
   claim commit.calls.size <= 1
 
-  folders.check_link(folder)
-  folders.make_private(folder)
-  _lock = io.lock("{folder}/")
-  _ = is_started(folder)  // Either will do, but this fails if the entries have been lost.
-  with_log(folder, _ => entry)
+  folder.prepare()
+  _lock = folder.lock()
+  _ = is_started(folder.path)  // Either will do, but this fails if the entries have been lost.
+  with_log(folder.path, _ => entry)
 }
 
 // Whether the journal has any entries. It fails if it has none though it once had. Opening the log
