@@ -3,14 +3,11 @@
 pub module
 
 import bytes
-import error
-import io
 import tasks
 import server/wal
 import ./folders { Folder }
+import ./journal_state { log_name }
 import ./ledger { Entry, Ledger }
-
-const log_name = "journal"
 
 pub table Problem | message: Str {
   no_ledger       | "there's no ledger in that folder. Loading a calendar starts one"
@@ -25,12 +22,7 @@ pub fn read(folder: Folder) -> Ledger { change(folder, _ => none) }
 pub fn change<E>(folder: Folder, decide: fn(Ledger) -> Entry? fails E) -> Ledger {
   claim commit.calls.size <= 1
 
-  _lock = folder.lock() catch io.Error { reason: :missing | :not_folder, .. } {
-    fail Problem.no_ledger
-  }
-
-  if not is_started(folder.path) { fail Problem.no_ledger }
-  with_log(folder.path, decide)
+  take_turn(folder, may_start: false, decide)
 }
 
 // Like `change`, but starts a ledger if there's none.
@@ -38,48 +30,27 @@ pub fn start_or_change(folder: Folder, entry: Entry) -> Ledger {
   claim commit.calls.size <= 1
 
   folder.prepare()
-  _lock = folder.lock()
-  _ = is_started(folder.path)  // Either will do, but this fails if the entries have been lost.
-  with_log(folder.path, _ => entry)
+  take_turn(folder, may_start: true, _ => entry)
 }
 
-// Whether the journal has any entries. It fails if it has none though it once had. Opening the log
-// would take that for a new one, and remove the signs.
-fn is_started(folder: Path) -> Bool {
-  files: [Path; 2] = ["{folder}/{log_name}.0", "{folder}/{log_name}.1"]
-  is_blank = files.all(file => (io.stat(file)?.size else 0) == 0)
-  if not is_blank and has_entry(folder, files) { return true }
+fn take_turn<E>(folder: Folder, may_start: Bool, decide: fn(Ledger) -> Entry? fails E) -> Ledger {
+  claim commit.calls.size <= 1
 
-  // The log writes NAME.end only once it has synced an entry. A crash during the very first one may
-  // leave NAME.torn, but never with both files blank.
-  if io.exists("{folder}/{log_name}.end") or (is_blank and io.exists("{folder}/{log_name}.torn")) {
-    fail Problem.damaged
+  _lock = folder.lock() catch e {
+    if e.reason is :missing | :not_folder and not may_start { fail Problem.no_ledger }
+    fail e
   }
 
-  false
-}
-
-// A log that has lost its spare file still opens, but `wal.read` needs both. So an empty one stands
-// in for a moment.
-fn has_entry(folder: Path, files: [Path]) -> Bool {
-  missing = files.filter(file => not io.exists(file))
-  for file in missing { _ = io.create_new(file, replacing: none) }
-  var is_found = false, outcome: error.Error? = none
-  wal.read(folder, log_name, _ => {
-    is_found = true
-    false  // One is enough, so stop the replay.
-  }) catch e {
-    outcome = e
+  match journal_state.inspect(folder.path) {
+    :has_entries => {}
+    :no_ledger => if not may_start { fail Problem.no_ledger }
+    :damaged(advice) => {
+      if advice is some(line) { Log.line(line) }
+      fail Problem.damaged
+    }
   }
 
-  for file in missing { io.remove(file) }
-  if is_found { return true }
-  failure = outcome else return false
-  if failure.cause is not :damaged { fail failure }
-
-  // Of a log that's cut short, this says how much is missing and how to go on without it.
-  if not "{failure.detail()}".contains("damaged") { Log.line(failure.detail()) }
-  fail Problem.damaged
+  with_log(folder.path, decide)
 }
 
 fn with_log<E>(folder: Path, decide: fn(Ledger) -> Entry? fails E) -> Ledger {
