@@ -82,3 +82,12 @@ test hidden_in_message {
   "1234/5678,9012 is not 1"             => "****/****,**** is not 1"
   `"1234\x095678\x099012"`              => `"****\x******\x******"`
 }
+
+test has_valid_number {
+  "case-4111-1111-1111-1111/books" => true
+  "7/500000000009/7"               => true
+  "５５５５555555554444"           => true
+  "4111111111111112"               => false
+  "case-41111111111111112712"      => false
+  "4111x1111x1111x1111"            => false
+}

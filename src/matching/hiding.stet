@@ -85,8 +85,7 @@ pub fn hide_cards(edit text: [u8], cards: Set<Fingerprint>) {
   if not has_enough_digits(text) { return }
 
   // Starring one number may bring together the halves of a known card, so that's sought again.
-  if has_known_card(text, cards)
-      or (hide_whole_cards(edit text, :usual) and has_known_card(text, cards)) {
+  if has_known_card(text, cards) or (hide_whole_cards(edit text) and has_known_card(text, cards)) {
     star_digits(edit text)
   }
 }
@@ -119,35 +118,32 @@ pub fn with_ascii_digits(text: Str) -> Text {
 }
 
 // Whether the text has a valid card number of any form, in whole groups of digits.
-pub fn is_in(text: Str) -> Bool {
-  var shown = with_ascii_digits(text).into_bytes()
-  hide_whole_cards(edit shown, :all_valid)
-}
+pub fn has_valid_number(text: Str) -> Bool { has_whole_card(with_ascii_digits(text), :all_valid) }
 
-// Returns whether it found any.
-fn hide_whole_cards(edit text: [u8], forms: Forms) -> Bool {
+// Stars out each number that has a card of a usual form in it, and returns whether there was any.
+fn hide_whole_cards(edit text: [u8]) -> Bool {
   claim every start: Size, end: Size {
-    if is_whole_card(old text, start, end, forms) {
+    if is_whole_card(old text, start, end, :usual) {
       every at in start..end { not text[at].is_digit() }
     }
   }
 
   claim is_starred_copy(text, old text)
-  claim if result { shows_whole_card(old text, forms) } else { text == old text }
+  claim if result { shows_whole_card(old text, :usual) } else { text == old text }
 
   var start = 0, has_hidden = false
   while start < text.size {
     invariant every at in start..text.size { text[at] == (old text)[at] }
     invariant every first: Size, end: Size {
-      if first < start and is_whole_card(old text, first, end, forms) {
+      if first < start and is_whole_card(old text, first, end, :usual) {
         every at in first..end { not text[at].is_digit() }
       }
     }
 
     end = end_of_number(text, start)
     prove text[start..end] == (old text)[start..end]
-    proof cards_in_number(old text, start, end, forms)
-    if has_whole_card(text[start..end], forms) {
+    proof cards_in_number(old text, start, end, :usual)
+    if has_whole_card(text[start..end], :usual) {
       star_digits(edit text[start..end])
       has_hidden = true
     }
@@ -232,26 +228,26 @@ fn star_digits(edit text: [u8]) {
 
 // Whether some groups of digits in a row make up a card number. Part of a group doesn't count,
 // since nearly every long number has a part that passes the Luhn check.
-fn has_whole_card(number: [u8], forms: Forms) -> Bool {
-  proved require every byte in number { not byte.is_letter() }
-  claim result == shows_whole_card(number, forms)
+fn has_whole_card(text: [u8], forms: Forms) -> Bool {
+  claim result == shows_whole_card(text, forms)
 
-  if number.size < min_digits { return false }
-  for start in 0..number.size {
+  if text.size < min_digits { return false }
+  for start in 0..text.size {
     invariant every first in 0..start {
-      every end in 0..=number.size { not is_whole_card(number, first, end, forms) }
+      every end in 0..=text.size { not is_whole_card(text, first, end, forms) }
     }
 
-    if not number[start].is_digit() or (start > 0 and number[start - 1].is_digit()) { continue }
+    if not text[start].is_digit() or (start > 0 and text[start - 1].is_digit()) { continue }
     var digits = List<u8>()
-    for last in start..number.size {
-      invariant digits == digits_in(number[start..last])
-      invariant every end in 0..=last { not is_whole_card(number, start, end, forms) }
+    for last in start..text.size {
+      invariant digits == digits_in(text[start..last])
+      invariant every end in 0..=last { not is_whole_card(text, start, end, forms) }
 
-      if not number[last].is_digit() { continue }
-      digits.push(number[last])
+      if text[last].is_letter() { break }
+      if not text[last].is_digit() { continue }
+      digits.push(text[last])
       if digits.size > max_digits { break }
-      ends_group = last + 1 == number.size or not number[last + 1].is_digit()
+      ends_group = last + 1 == text.size or not text[last + 1].is_digit()
       if ends_group and is_card_number(digits) and forms.covers(digits) { return true }
     }
   }

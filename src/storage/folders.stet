@@ -15,7 +15,7 @@ import /src/matching/card
 
 // The path as it was typed.
 pub type LedgerPath = cli.File
-  where not card.is_in(it.text()), "can't have what looks like a card number in it"
+  where not card.has_valid_number(it.text()), "can't have what looks like a card number in it"
 
 // A path that has been checked. The folder needn't exist.
 pub type Folder { internal readonly path: Path }
