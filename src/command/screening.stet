@@ -24,7 +24,7 @@ pub fn screen(ledger: Ledger, lines: [Line]) -> Screened {
   for line in lines {
     var shown = List<u8>()
     for piece in line {
-      add_piece(edit shown, piece, (edit it) => card.hide_cards(edit it, cards))
+      add_piece(edit shown, piece, (edit it) => card.hide_in_result(edit it, cards))
     }
 
     add_line(edit text, as_text(shown))
@@ -40,7 +40,7 @@ pub fn screen_sheet(ledger: Ledger, sheet: Str) -> Screened {
   for at, byte in sheet.bytes {
     if byte == '"' { is_quoted = not is_quoted }
     if at + 1 == sheet.size or (not is_quoted and byte is ',' | '\n') {
-      add_piece(edit shown, sheet[start..at + 1], (edit it) => card.hide_cards(edit it, cards))
+      add_piece(edit shown, sheet[start..at + 1], (edit it) => card.hide_in_result(edit it, cards))
       start = at + 1
     }
   }
@@ -97,7 +97,7 @@ fn starred_value(written: Str, cards: Set<Fingerprint>) -> Text? {
   if written.is_ascii() and not card.has_enough_digits(written) { return none }
   value = json.unquote(written) else written
   var shown = List<u8>()
-  add_piece(edit shown, value, (edit it) => card.hide_cards(edit it, cards))
+  add_piece(edit shown, value, (edit it) => card.hide_in_result(edit it, cards))
   if shown == value.bytes { none } else { as_text(shown) }
 }
 
@@ -151,7 +151,7 @@ pub data ScreenedLog {}
 pub ScreenedLog is Log {
   fn line(self, line: LogLine) {
     var shown = List<u8>()
-    add_piece(edit shown, "{line}", card.hide_long_numbers)
+    add_piece(edit shown, "{line}", card.hide_in_message)
     Log.line(system.unquoted_line(as_text(shown)))
   }
 

@@ -2,7 +2,7 @@
 // gives out is a fingerprint, which is enough to match records, so the ledger never holds a number.
 pub module
 
-part hiding
+part hiding/policies, hiding/digits, hiding/specs, hiding/lemmas
 
 import bytes { Bytes }
 import sha256

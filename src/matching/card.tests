@@ -26,7 +26,7 @@ test "a fingerprint is the SHA-256 of all the digits" {
 
 fn hidden(text: Str, known: [Str] = []) -> Text {
   var shown = copy text.bytes
-  hide_cards(edit shown, Set.of(known.map(number => fingerprint_for(number))))
+  hide_in_result(edit shown, Set.of(known.map(number => fingerprint_for(number))))
   shown.utf8_lossy()
 }
 
@@ -73,7 +73,7 @@ test "any mark may group a card's digits" (mark: Char) {
 
 fn hidden_in_message(text: Str) -> Text {
   var shown = copy text.bytes
-  hide_long_numbers(edit shown)
+  hide_in_message(edit shown)
   shown.utf8_lossy()
 }
 
