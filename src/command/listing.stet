@@ -29,6 +29,6 @@ pub fn Listing.add<Row: Csv + Json>(edit self, row: Row) {
 pub fn Listing.screen(take self, ledger: Ledger) -> Screened {
   match edit self {
     :sheet(sheet) => screen_sheet(ledger, sheet.take_text())
-    :objects(objects) => screen_json(ledger, objects)
+    :objects(objects) => screen_json(ledger, replace(edit objects, []))
   }
 }

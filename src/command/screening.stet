@@ -1,5 +1,11 @@
 // Keeps card numbers out of what's printed. The card column never gets this far, but a number can
 // turn up anywhere that people type: in a reference, an id, a file's name or an argument.
+//
+// Every value in a result goes through `starred`. Lines come here in pieces, but the rows of a
+// listing are encoded first, and their values are found again, for three reasons:
+// - No field can be forgotten, even one that's added to a row later.
+// - The CSV writer marks and quotes a cell by what it holds, so stars would change the row.
+// - A number that's starred becomes a string in JSON, which its field couldn't hold.
 import json
 import printf
 import system
@@ -22,12 +28,9 @@ pub fn screen(ledger: Ledger, lines: [Line]) -> Screened {
   cards = cards_in(ledger)
   var text = ""
   for line in lines {
-    var shown = List<u8>()
-    for piece in line {
-      add_piece(edit shown, piece, (edit it) => card.hide_in_result(edit it, cards))
-    }
-
-    add_line(edit text, as_text(shown))
+    var shown = ""
+    for piece in line { add_screened(edit shown, piece, cards) }
+    add_line(edit text, shown)
   }
 
   Screened { text }
@@ -36,30 +39,40 @@ pub fn screen(ledger: Ledger, lines: [Line]) -> Screened {
 // Like `screen`, for CSV, in which each cell is a piece. A quoted cell keeps its line breaks.
 pub fn screen_sheet(ledger: Ledger, sheet: Str) -> Screened {
   cards = cards_in(ledger)
-  var shown = List<u8>(), start = 0, is_quoted = false
-  for at, byte in sheet.bytes {
-    if byte == '"' { is_quoted = not is_quoted }
-    if at + 1 == sheet.size or (not is_quoted and byte is ',' | '\n') {
-      add_piece(edit shown, sheet[start..at + 1], (edit it) => card.hide_in_result(edit it, cards))
-      start = at + 1
-    }
+  var shown = "", start = 0
+  while start < sheet.size {
+    end = end_of_cell(sheet, start)
+    add_screened(edit shown, sheet[start..end], cards)
+    start = end
   }
 
   var text = ""
-  for line in as_text(shown).lines() { add_line(edit text, line) }
+  for line in shown.lines() { add_line(edit text, line) }
   Screened { text }
+}
+
+// The position after the comma or line feed that ends a cell. A `csv.Reader` won't do, since it
+// drops the quotes, and those have to be printed as the writer chose them.
+fn end_of_cell(sheet: Str, start: Size) -> Size {
+  var is_quoted = false
+  for at in start..sheet.size {
+    if sheet[at] == '"' { is_quoted = not is_quoted }
+    if not is_quoted and sheet[at] is ',' | '\n' { return at + 1 }
+  }
+
+  sheet.size
 }
 
 // Like `screen`, for objects that `json.encode` wrote, in which each member's value is a piece.
 // None may be a list or another object.
-pub fn screen_json(ledger: Ledger, objects: [Text]) -> Screened {
+pub fn screen_json(ledger: Ledger, take objects: List<Text>) -> Screened {
   // Each object gets one line, and no other ASCII control character is printed.
-  claim result.text.bytes.count(byte => byte == '\n') == objects.size
+  claim result.text.bytes.count(byte => byte == '\n') == old objects.size
   claim every byte in result.text.bytes { byte == '\n' or (byte >= ' ' and byte != 127) }
 
   cards = cards_in(ledger)
   var text = ""
-  for object in objects {
+  for object in take objects {
     text.add(escape_control_chars(screen_object(object, cards)))
     text.push('\n')
   }
@@ -67,38 +80,26 @@ pub fn screen_json(ledger: Ledger, objects: [Text]) -> Screened {
   Screened { text }
 }
 
-fn screen_object(object: Str, cards: Set<Fingerprint>) -> Text {
-  var shown = "", copied = 0, start = 0, is_quoted = false, is_escaped = false
-  for at, byte in object.bytes {
-    if is_escaped {
-      is_escaped = false
-    } else if byte == '\\' {
-      is_escaped = true
-    } else if byte == '"' {
-      is_quoted = not is_quoted
-    } else if not is_quoted and byte == ':' {
-      start = at + 1
-    } else if not is_quoted and byte is ',' | '}' {
-      starred = starred_value(object[start..at], cards) else continue
-      shown.add(object[copied..start])
-      json.quote_into(edit shown, starred)
-      copied = at
-    }
+fn screen_object(take object: Text, cards: Set<Fingerprint>) -> Text {
+  var members = json.Parts.of(object), shown = "", copied = 0
+  while members.next_member() is some((_, written)) {
+    value = starred_json(written, cards) else continue
+    end = object.size - members.bytes_left()
+    shown.add(object[copied..end - written.size])
+    json.quote_into(edit shown, value)
+    copied = end
   }
 
+  if shown.is_empty() { return object }
   shown.add(object[copied..])
   shown
 }
 
-// Returns none unless the JSON value has a card. A string is searched as it reads back, since the
-// letter in an escape such as \t would split a card. A number that's starred becomes a string.
-fn starred_value(written: Str, cards: Set<Fingerprint>) -> Text? {
-  // Most values are too short to hold a card, and decoding them all would be slow.
-  if written.is_ascii() and not card.has_enough_digits(written) { return none }
-  value = json.unquote(written) else written
-  var shown = List<u8>()
-  add_piece(edit shown, value, (edit it) => card.hide_in_result(edit it, cards))
-  if shown == value.bytes { none } else { as_text(shown) }
+// A string is searched as it reads back, since the letter in an escape such as \t would split a
+// card.
+fn starred_json(written: Str, cards: Set<Fingerprint>) -> Text? {
+  if not card.may_hold_card(written) { return none }  // Decoding every value would be slow.
+  starred(json.unquote(written) else written, cards)
 }
 
 // JSON allows some characters in a string that could control a terminal or be read as a line break.
@@ -122,19 +123,24 @@ fn cards_in(ledger: Ledger) -> Set<Fingerprint> {
   Set.of(ledger.book.records.map(record => record.transaction.card))
 }
 
-// Adds a piece once `hide` has been through it. Digits of other scripts are searched as ASCII, but
-// stay as they were typed if there's nothing to hide.
-fn add_piece(edit shown: List<u8>, piece: Str, hide: fn(edit [u8])) {
-  if piece.is_ascii() {
-    start = shown.size
-    shown.extend(piece)
-    hide(edit shown[start..])
-  } else {
-    plain = card.with_ascii_digits(piece)
-    var hidden = copy plain.bytes
-    hide(edit hidden)
-    if hidden == plain.bytes { shown.extend(piece) } else { shown.extend(hidden) }
-  }
+fn add_screened(edit shown: Text, value: Str, cards: Set<Fingerprint>) {
+  if starred(value, cards) is some(hidden) { shown.add(hidden) } else { shown.add(value) }
+}
+
+// A result's value with its cards starred, or none if it has no card.
+fn starred(value: Str, cards: Set<Fingerprint>) -> Text? {
+  starred_by(value, (edit it) => card.hide_in_result(edit it, cards))
+}
+
+// Returns none if `hide` finds nothing. Digits of other scripts are searched as ASCII, so they stay
+// as they were typed only in that case.
+fn starred_by(text: Str, hide: fn(edit [u8])) -> Text? {
+  if not card.may_hold_card(text) { return none }
+  plain = card.with_ascii_digits(text)
+  var hidden = copy plain.bytes
+  hide(edit hidden)
+  if hidden == plain.bytes { return none }
+  hidden.into_text() else panic("only ASCII was replaced")
 }
 
 fn add_line(edit text: Text, line: Str) {
@@ -142,17 +148,14 @@ fn add_line(edit text: Text, line: Str) {
   text.push('\n')
 }
 
-fn as_text(take shown: List<u8>) -> Text { shown.into_text() else panic("only ASCII was replaced") }
-
 // Covers the libraries' messages as well as ours. They may come before the ledger is open, so every
 // long number is hidden.
 pub data ScreenedLog {}
 
 pub ScreenedLog is Log {
   fn line(self, line: LogLine) {
-    var shown = List<u8>()
-    add_piece(edit shown, "{line}", card.hide_in_message)
-    Log.line(system.unquoted_line(as_text(shown)))
+    text = "{line}"
+    Log.line(system.unquoted_line(starred_by(text, card.hide_in_message) else text))
   }
 
   fn record(self, record: system.LogRecord) { @line(record.text()) }

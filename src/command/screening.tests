@@ -54,7 +54,7 @@ test "a number in JSON that's a card becomes a string of stars" {
     == `{"a":"****************","b":5555555555554445,"c":null}` + "\n"
 }
 
-test "every character reads back from JSON, and one that isn't safe to print is escaped" {
+fn every_character_but_digits() -> Text {
   var all = ""
   for code in 0..=0x10ffff {
     if Char.of(u32(code)) is some(char) and unicode.digit_value(char) is none {
@@ -62,6 +62,16 @@ test "every character reads back from JSON, and one that isn't safe to print is 
     }
   }
 
+  all
+}
+
+test "no character in a JSON value stops the search of the next one" {
+  object = object_of(every_character_but_digits(), "5555555555554444")
+  expect screen_json(Ledger.new(), [object]).text.contains(`,"second":"****************",`)
+}
+
+test "every character reads back from JSON, and one that isn't safe to print is escaped" {
+  all = every_character_but_digits()
   line = screen_json(Ledger.new(), [object_of(all, "é")]).text.trim_suffix("\n")
   expect json.parse(line).at("first").text() == all
   expect line == printf.replace_control_chars(line) and line.contains(`"second":"é"`)

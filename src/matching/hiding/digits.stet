@@ -3,6 +3,7 @@ part of card
 
 // The functions that hide cards know only ASCII digits, so other scripts' have to go through this.
 pub fn with_ascii_digits(text: Str) -> Text {
+  if text.is_ascii() { return text }
   var plain = ""
   for char in text.chars {
     if unicode.digit_value(char) is some(digit) {
@@ -17,6 +18,11 @@ pub fn with_ascii_digits(text: Str) -> Text {
 
 // A text with fewer digits than the shortest card has nothing to hide.
 pub fn has_enough_digits(text: [u8]) -> Bool { text.count(byte => byte.is_digit()) >= min_digits }
+
+// A quick test that rules out most values, whatever script their digits are in.
+pub fn may_hold_card(text: Str) -> Bool {
+  text.size >= min_digits and (not text.is_ascii() or has_enough_digits(text))
+}
 
 fn star_digits(edit text: [u8]) {
   claim is_starred_copy(text, old text) and every byte in text { not byte.is_digit() }
