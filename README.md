@@ -212,7 +212,7 @@ id, 2 for a wrong command line, and 3 if a file or the ledger can't be read or w
 - Each command reads the whole ledger into memory. For a million records, that takes about half a
   second and 600 MB. `report` takes about a second, or up to three if ids or references have 12 or
   more digits, since each has to be searched for cards. `due` takes about as long for each row.
-  `--json` adds up to a third to the time, and about 250 MB for each million rows.
+  `--json` adds up to a third to the time, and up to 250 MB for each million rows.
 - Nothing can be archived, so a ledger only grows. A command that runs out of memory exits 102.
 
 ## How it's checked
