@@ -84,7 +84,7 @@ test "whatever the journal loses, a command has all its entries or changes nothi
   })
 }
 
-test "of a damaged journal, only one that's cut short gets advice on going on" with scenarios {
+test "a journal that's cut short gets advice, and other damage doesn't" with scenarios {
   with_batches(() => {
     lose("books/journal.0", :all_but_the_header)
     [advice, _] = run_command("status books").stderr.lines() else panic("not two lines")

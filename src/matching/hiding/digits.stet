@@ -21,6 +21,9 @@ pub fn has_enough_digits(text: [u8]) -> Bool { text.count(byte => byte.is_digit(
 
 // A quick test that rules out most values, whatever script their digits are in.
 pub fn may_hold_card(text: Str) -> Bool {
+  // It lets through every value in which the policies would have searched the digits 0 to 9.
+  claim if text.bytes.count(byte => byte.is_digit()) >= 12 { result }
+
   text.size >= min_digits and (not text.is_ascii() or has_enough_digits(text))
 }
 
@@ -67,6 +70,8 @@ fn has_whole_card(text: [u8], forms: Forms) -> Bool {
     var digits = List<u8>()
     for last in start..text.size {
       invariant digits == digits_in(text[start..last])
+
+      // No card that begins at `start` has ended yet.
       invariant every end in 0..=last { not is_whole_card(text, start, end, forms) }
 
       if text[last].is_letter() { break }
